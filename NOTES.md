@@ -1,0 +1,18 @@
+# Notes
+
+## Open questions about the spec
+- **How many cells are unwritten when writers also collide?** The spec judges coverage by counts,
+  which only add up for disjoint selections. So the exact number is given when the writers are
+  disjoint. Otherwise the report gives a number that it labels "at least", or says that it can't
+  tell, and never declares full coverage. The same goes for a reader whose writers collide.
+- **Is a block that's longer than its spacing a mistake?** It's accepted. A selection is a set of
+  cells, so a cell in two of one worker's blocks counts once, and no worker collides with itself.
+
+## Rules that must always hold
+1. If two writers select the same cell, I'm told about that pair.
+2. Every collision that I'm told about comes with a cell that both writers really select.
+3. Every count is exact, however large the array is.
+4. I'm told that the array is fully covered only if every cell has exactly one writer.
+5. A reader's list has every writer that supplies one of its cells, and no other.
+6. A cell that's shown to me as unwritten really has no writer.
+7. I never wait for the array's cells, or a worker's blocks, to be visited one by one.
