@@ -1,7 +1,9 @@
 // Blocks that repeat forever along one axis, and the first position that two such cycles share.
-part proofs/cycle
+part counting, proofs/cycle, proofs/counting
 
+import big { Integer }
 import ./remainders { adds_multiple, divides_as, scales }
+import ./staircase { Staircase }
 import ./walk { Walk }
 
 // The first block begins at `start`, and another begins every `spacing` positions.
