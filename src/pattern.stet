@@ -1,0 +1,97 @@
+// The positions that a worker selects along one axis.
+part proofs/pattern
+
+import ./cycle { Cycle }
+import ./remainders { divides_as, scales }
+
+pub type Natural = Int where it >= 0
+
+// One axis of a selection, as an engineer lists it.
+pub data Blocks { start: Natural, spacing: Natural, block: Natural, count: Natural }
+
+pub spec fn Blocks.selects(self, position: Int) -> Bool {
+  any i in 0..@count {
+    @start + i * @spacing <= position < @start + i * @spacing + @block
+  }
+}
+
+// Returns the highest position that's selected, or none if nothing is.
+pub fn Blocks.last(self) -> i128? {
+  claim if result is some(last) { @selects(last) }
+  claim every position: Int {
+    if @selects(position) { result is some(last) and position <= last }
+  }
+
+  if @count == 0 or @block == 0 { return none }
+  prove every i in 0..@count { i * @spacing <= (@count - 1) * @spacing }
+  @start + i128(@count - 1) * @spacing + @block - 1
+}
+
+// The same positions in a standard form, in which no two blocks overlap.
+pub type Pattern { cycle: Cycle, pub readonly end: Natural }
+
+pub spec fn Pattern.has(self, position: Int) -> Bool { position < @end and @cycle.has(position) }
+
+pub spec fn Pattern.positions(self) -> List<Int> {
+  range_list(0, @end).filter(position => @has(position))
+}
+
+// Returns none if the blocks don't fit on an axis of this length.
+pub fn Pattern.of(blocks: Blocks, length: Natural) -> Pattern? {
+  claim (result is none) == (blocks.last() is some(last) and last >= length)
+  claim if result is some(pattern) {
+    pattern.end <= length
+      and every position: Int { pattern.has(position) == blocks.selects(position) }
+  }
+
+  last = blocks.last() else return Pattern.run(0, 0)
+  if last >= length { return none }
+
+  end = Int(last) + 1
+  if blocks.count == 1 or blocks.block >= blocks.spacing {
+    prove every position in blocks.start..end { blocks.selects(position) } by {
+      joined_blocks(blocks, position)
+    }
+
+    return Pattern.run(blocks.start, end)
+  }
+
+  pattern = Pattern {
+    cycle: Cycle { start: blocks.start, spacing: blocks.spacing, block: blocks.block },
+    end,
+  }
+
+  prove every position: Int { pattern.has(position) == blocks.selects(position) } by {
+    separate_blocks(blocks, pattern, position)
+  }
+
+  pattern
+}
+
+pub fn Pattern.run(start: Natural, end: Natural) -> Pattern {
+  claim result.end == end
+  claim every position: Int { result.has(position) == (start <= position < end) }
+
+  Pattern { cycle: Cycle { start, spacing: 1, block: 1 }, end }
+}
+
+pub fn Pattern.first_shared(self, other: Pattern) -> Int? {
+  claim if result is some(first) { @has(first) and other.has(first) }
+  claim every position: Int {
+    if @has(position) and other.has(position) { result is some(first) and first <= position }
+  }
+
+  end = min(@end, other.end)
+  if end <= max(@cycle.start, other.cycle.start) { return none }
+  first = try @cycle.first_shared(other.cycle)
+  if first < end { Int(first) } else { none }
+}
+
+pub fn Pattern.count_shared(self, other: Pattern) -> Natural {
+  claim result == @positions().count(position => other.has(position))
+
+  from = max(@cycle.start, other.cycle.start)
+  to = min(@end, other.end)
+  proof shared_positions(self, other)
+  if from < to { @cycle.count_shared(other.cycle, from, to) } else { 0 }
+}

@@ -1,0 +1,43 @@
+type Small = Int where 0 <= it <= 9
+data SmallBlocks { start: Small, spacing: Small, block: Small, count: Small }
+
+fn SmallBlocks.pattern(self, length: Natural) -> Pattern? {
+  Pattern.of(Blocks { start: @start, spacing: @spacing, block: @block, count: @count }, length)
+}
+
+fn SmallBlocks.listed(self) -> Set<Int> {
+  var positions = Set<Int>()
+  for i in 0..@count {
+    for offset in 0..@block { positions.add(@start + i * @spacing + offset) }
+  }
+
+  positions
+}
+
+test "two patterns share what their listed positions do" (a: SmallBlocks, b: SmallBlocks) {
+  first = a.pattern(100) else panic("small blocks fit")
+  second = b.pattern(100) else panic("small blocks fit")
+  both = a.listed().intersection(b.listed()).keys()
+  expect first.count_shared(second) == both.size
+  expect first.first_shared(second) == both.min()
+}
+
+test "a pattern is refused just when it leaves the axis" (blocks: SmallBlocks, length: Small) {
+  expect (blocks.pattern(length) is none) == blocks.listed().any(position => position >= length)
+}
+
+test "a pattern may reach the end of the longest axis, and no further" {
+  most = Int.max_value()
+  evens = Blocks { start: 0, spacing: 2, block: 1, count: 1 << 62 }
+  pattern = Pattern.of(evens, most) else panic("the even positions fit")
+  expect pattern.count_shared(Pattern.run(0, most)) == 1 << 62
+  expect pattern.first_shared(Pattern.run(most - 2, most)) == most - 1
+  expect Pattern.of(Blocks { ..evens, start: 1 }, most) is none
+  expect Pattern.of(Blocks { start: most, spacing: most, block: most, count: most }, most) is none
+}
+
+test "no blocks of any size make the arithmetic overflow" (a: Blocks, b: Blocks) {
+  first = Pattern.of(a, Int.max_value()) else return
+  second = Pattern.of(b, Int.max_value()) else return
+  expect (first.count_shared(second) == 0) == (first.first_shared(second) is none)
+}

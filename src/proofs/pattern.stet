@@ -1,0 +1,68 @@
+part of pattern
+
+proof fn joined_blocks(blocks: Blocks, position: Int) {
+  require blocks.count >= 1, blocks.count == 1 or blocks.block >= blocks.spacing
+  require blocks.start
+    <= position
+    < blocks.start + (blocks.count - 1) * blocks.spacing + blocks.block
+  claim blocks.selects(position)
+
+  if position >= blocks.start + (blocks.count - 1) * blocks.spacing {
+    in_block(blocks, blocks.count - 1, position)
+  } else {
+    in_block(blocks, (position - blocks.start) / blocks.spacing, position)
+  }
+}
+
+proof fn in_block(blocks: Blocks, i: Int, position: Int) {
+  require 0 <= i < blocks.count
+  require 0 <= position - (blocks.start + i * blocks.spacing) < blocks.block
+  claim blocks.selects(position)
+}
+
+proof fn separate_blocks(blocks: Blocks, pattern: Pattern, position: Int) {
+  require pattern.cycle.start == blocks.start, pattern.cycle.spacing == blocks.spacing
+  require pattern.cycle.block == blocks.block, blocks.count >= 1
+  require pattern.end == blocks.start + (blocks.count - 1) * blocks.spacing + blocks.block
+  claim pattern.has(position) == blocks.selects(position)
+
+  if pattern.has(position) {
+    in_block(blocks, (position - blocks.start) / blocks.spacing, position)
+  }
+
+  prove every i in 0..blocks.count {
+    if 0 <= position - (blocks.start + i * blocks.spacing) < blocks.block { pattern.has(position) }
+  } by {
+    scales(i, blocks.count - 1, blocks.spacing)
+    divides_as(
+      position - blocks.start,
+      blocks.spacing,
+      i,
+      position - blocks.start - i * blocks.spacing,
+    )
+  }
+}
+
+proof fn shared_positions(pattern: Pattern, other: Pattern) {
+  claim pattern.positions().count(position => other.has(position)) == pattern.cycle.shared(
+    other.cycle,
+    max(pattern.cycle.start, other.cycle.start),
+    min(pattern.end, other.end),
+  )
+
+  shared_below(pattern, other, pattern.end)
+}
+
+proof fn shared_below(pattern: Pattern, other: Pattern, limit: Int) {
+  require 0 <= limit <= pattern.end
+  claim range_list(0, limit)
+      .filter(position => pattern.has(position))
+      .count(position => other.has(position))
+    == pattern.cycle.shared(
+      other.cycle,
+      max(pattern.cycle.start, other.cycle.start),
+      min(limit, other.end),
+    )
+
+  if limit > 0 { shared_below(pattern, other, limit - 1) }
+}
