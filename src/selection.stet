@@ -1,0 +1,67 @@
+// A selection has a pattern for each axis, and takes every cell whose coordinates are all in them.
+part proofs/selection
+
+import big { Nat }
+import ./pattern { Pattern }
+
+pub type Selection = List<Pattern>
+pub type Cell = List<Int>
+
+pub spec fn selects(axes: [Pattern], cell: [Int]) -> Bool {
+  cell.size == axes.size and every axis in 0..axes.size { axes[axis].has(cell[axis]) }
+}
+
+// Lists each selected cell once. Claims about counts are stated over this list, which is never
+// built.
+pub spec fn cells(axes: [Pattern]) -> List<List<Int>> {
+  if axes.size == 0 { return [[]] }
+  axes[0].positions().flat_map(position => cells(axes[1..]).map(rest => [position] + rest))
+}
+
+pub spec fn shared(a: [Pattern], b: [Pattern]) -> Int { cells(a).count(cell => selects(b, cell)) }
+
+pub spec fn meet(a: [Pattern], b: [Pattern]) -> Bool { shared(a, b) > 0 }
+
+// Returns the cell in both selections that has the lowest coordinates.
+pub fn first_shared(a: [Pattern], b: [Pattern]) -> Cell? {
+  require a.size == b.size
+  claim (result is not none) == meet(a, b)
+  claim if result is some(cell) { selects(a, cell) and selects(b, cell) }
+
+  var cell = Cell()
+  for axis in 0..a.size {
+    invariant selects(a[..axis], cell) and selects(b[..axis], cell)
+
+    position = a[axis].first_shared(b[axis]) else {
+      proof apart_on_one_axis(a, b, axis)
+      return none
+    }
+
+    cell.push(position)
+  }
+
+  proof sharing_is_meeting(a, b, cell)
+  cell
+}
+
+pub fn count_shared(a: [Pattern], b: [Pattern]) -> Nat {
+  require a.size == b.size
+  claim result.value() == shared(a, b)
+
+  var count = Nat.from_u64(1)
+  for axis in reverse 0..a.size {
+    invariant count.value() == shared(a[axis..], b[axis..])
+
+    proof shared_by_axes(a[axis..], b[axis..])
+    count = count.mul(Nat.from_u64(u64(a[axis].count_shared(b[axis]))))
+  }
+
+  count
+}
+
+pub fn count(axes: [Pattern]) -> Nat {
+  claim result.value() == cells(axes).size
+
+  proof cells_are_selected(axes)
+  count_shared(axes, axes)
+}
