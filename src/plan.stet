@@ -1,0 +1,131 @@
+// Reads a plan, which gives the array's shape and each worker's selection.
+import ./pattern { Blocks, Natural, Pattern }
+import ./selection { Selection }
+
+pub data Worker { name: Text, selection: Selection }
+
+// `shape` has the length of each axis. Every worker has a pattern for each, which fits on it.
+pub data Plan { shape: List<Natural>, writers: List<Worker> = [], readers: List<Worker> = [] }
+
+pub data BadPlan { line_number: Int?, message: Text }
+
+type BadLine { message: Text }
+type Role = writer | reader
+type Field = start | spacing | block | count
+
+const byte_order_mark = "\u{feff}"
+
+pub fn parse(input: [u8]) -> Plan {
+  var parser = Parser {}
+  for index, line in (input.strip_prefix(byte_order_mark) else input).split('\n').list() {
+    parser.read_line(line) catch e { fail BadPlan { line_number: index + 1, message: e.message } }
+  }
+
+  take parser.plan else fail BadPlan { line_number: none, message: "the plan has no array line" }
+}
+
+type Parser { plan: Plan? = none, names: Set<(Role, Text)> = Set() }
+
+fn Parser.read_line(edit self, line: [u8]) {
+  (content, _) = line.cut('#')
+  words = (content.utf8() else fail BadLine { message: "the line isn't UTF-8" }).words().list()
+  keyword = words.first() else return
+  if keyword == "array" { return @read_array(words[1..]) }
+
+  role = Role.from_name(keyword)
+    else fail BadLine { message: "expected array, writer or reader, but found \"{keyword}\"" }
+  @read_worker(role, words[1..])
+}
+
+fn Parser.read_array(edit self, lengths: [Str]) {
+  if @plan is not none { fail BadLine { message: "there's already an array line" } }
+  if lengths.is_empty() {
+    fail BadLine { message: "the array needs a length for each axis" }
+  }
+
+  @plan = Plan { shape: lengths.map(word => parse_number(word)) }
+}
+
+fn Parser.read_worker(edit self, role: Role, words: [Str]) {
+  edit plan = @plan else fail BadLine { message: "the array line has to come before the workers" }
+  name = words.first() else fail BadLine { message: "the {role.name} needs a name" }
+  if name.chars.any(c => c.is_unsafe_to_print()) {
+    fail BadLine { message: "the name has a control character" }
+  }
+
+  if not @names.add((role, copy name)) {
+    fail BadLine { message: "there's already a {role.name} named \"{name}\"" }
+  }
+
+  worker = Worker { name, selection: parse_selection(words[1..], plan.shape) }
+  match role {
+    :writer => plan.writers.push(worker)
+    :reader => plan.readers.push(worker)
+  }
+}
+
+fn parse_selection(words: [Str], shape: [Natural]) -> Selection {
+  fields = parse_fields(words)
+  starts = numbers_of(fields, :start, shape.size)
+  spacings = numbers_of(fields, :spacing, shape.size)
+  sizes = numbers_of(fields, :block, shape.size)
+  counts = numbers_of(fields, :count, shape.size)
+
+  var axes = Selection()
+  for axis, length in shape {
+    blocks = Blocks {
+      start: starts[axis],
+      spacing: spacings[axis],
+      block: sizes[axis],
+      count: counts[axis],
+    }
+
+    axes.push(Pattern.of(blocks, length) else {
+      last = blocks.last() else panic("an empty pattern always fits")
+      fail BadLine {
+        message: "the selection reaches position {last} on axis {axis}, whose length is {length}",
+      }
+    })
+  }
+
+  axes
+}
+
+// Reads words such as "start 0 4 count 2 2", in which each field is followed by its numbers.
+fn parse_fields(words: [Str]) -> Map<Field, List<Natural>> {
+  var fields = Map<Field, List<Natural>>(), current: Field? = none
+  for word in words {
+    if Field.from_name(word) is some(field) {
+      if fields.has(field) { fail BadLine { message: "{field.name} is given twice" } }
+      fields[field] = []
+      current = field
+    } else if current is some(field) and not word[0].is_letter() {
+      fields.get_or_insert(field, []).push(parse_number(word))
+    } else {
+      fail BadLine { message: "expected start, spacing, block or count, but found \"{word}\"" }
+    }
+  }
+
+  fields
+}
+
+fn numbers_of(fields: Map<Field, List<Natural>>, field: Field, axes: Size) -> List<Natural> {
+  numbers = fields.get(field) else fail BadLine { message: "{field.name} is missing" }
+  if numbers.size != axes {
+    found = numbers.size.with_noun("number", "numbers")
+    fail BadLine {
+      message: "{field.name} has {found}, but the array has {axes.with_noun("axis", "axes")}",
+    }
+  }
+
+  numbers
+}
+
+// Single underscores may separate the digits, as in 1_000_000.
+fn parse_number(word: Str) -> Natural {
+  is_grouped_well = word.split('_').all(group => not group.is_empty())
+  if is_grouped_well and word.replace("_", "").parse_digits(10) is some(number) { return number }
+  fail BadLine {
+    message: "expected a whole number from 0 to {Int.max_value()}, but found \"{word}\"",
+  }
+}

@@ -1,0 +1,69 @@
+fn strided(start: Int, spacing: Int, block: Int, count: Int) -> Pattern {
+  Pattern.of(Blocks { start, spacing, block, count }, Int.max_value()) else panic("it fits")
+}
+
+const sample = """
+  # Two axes.
+  array 1_000 8
+
+  writer left   start 1 0  spacing 10 4  block 2 3  count 100 2  # a comment
+  reader left   count 1 5  block 7 1  spacing 0 1  start 9 3
+  """
+
+test "a plan has a shape, writers and readers" {
+  expect parse(sample) == Plan {
+    shape: [1000, 8],
+    writers: [Worker { name: "left", selection: [strided(1, 10, 2, 100), strided(0, 4, 3, 2)] }],
+    readers: [Worker { name: "left", selection: [Pattern.run(9, 16), Pattern.run(3, 8)] }],
+  }
+}
+
+test "a plan from Windows reads the same" {
+  expect parse("\u{feff}" + sample.replace("\n", "\r\n").replace("  ", "\t")) == parse(sample)
+}
+
+// Returns the complaint about a plan, after the number of its line.
+fn complaint(input: [u8]) -> Text {
+  _ = parse(input) catch e { return "{e.line_number else 0}: {e.message}" }
+  "accepted"
+}
+
+test "a mistake in the array is named" {
+  not_a_number = "1: expected a whole number from 0 to 9223372036854775807, but found"
+  expect complaint("# nothing\n") == "0: the plan has no array line"
+  expect complaint("array") == "1: the array needs a length for each axis"
+  expect complaint("array 1\n\narray 1") == "3: there's already an array line"
+  expect complaint("shape 1") == `1: expected array, writer or reader, but found "shape"`
+  expect complaint("writer a") == "1: the array line has to come before the workers"
+  expect complaint([0xff]) == "1: the line isn't UTF-8"
+  expect complaint("array 9223372036854775807 0") == "accepted"
+
+  number = each("9223372036854775808", "-1", "+1", "1,000", "1e9", "1.0", "_1", "1_", "1__0")
+  expect complaint("array {number}") == "{not_a_number} \"{number}\""
+}
+
+fn complaint_about(worker: Str) -> Text {
+  complaint("array 10\nwriter a start 0 spacing 1 block 1 count 1\n{worker}")
+}
+
+test "a mistake in a worker is named" {
+  expect complaint_about("reader") == "3: the reader needs a name"
+  expect complaint_about("writer a") == `3: there's already a writer named "a"`
+  expect complaint_about("writer \u{1b}[2J") == "3: the name has a control character"
+  expect complaint_about("writer b 0")
+    == `3: expected start, spacing, block or count, but found "0"`
+  expect complaint_about("writer b start 0 stride 2")
+    == `3: expected start, spacing, block or count, but found "stride"`
+  expect complaint_about("writer b start 0 start 0") == "3: start is given twice"
+  expect complaint_about("writer b start 0 spacing 1 count 1") == "3: block is missing"
+  expect complaint_about("writer b start 0 0") == "3: start has 2 numbers, but the array has 1 axis"
+  expect complaint_about("writer b start 1 spacing 4 block 2 count 3")
+    == "3: the selection reaches position 10 on axis 0, whose length is 10"
+}
+
+test "a damaged plan is read or refused, and never panics" (position: u16, new_byte: u8?) {
+  var input = copy sample.bytes
+  index = Int(position) % input.size
+  if new_byte is some(byte) { input[index] = byte } else { input.truncate(index) }
+  _ = complaint(input)
+}
