@@ -2,7 +2,7 @@
 part proofs/selection
 
 import big { Nat }
-import ./pattern { Pattern }
+import ./pattern { Natural, Pattern }
 
 pub type Selection = List<Pattern>
 pub type Cell = List<Int>
@@ -21,6 +21,16 @@ pub spec fn cells(axes: [Pattern]) -> List<List<Int>> {
 pub spec fn shared(a: [Pattern], b: [Pattern]) -> Int { cells(a).count(cell => selects(b, cell)) }
 
 pub spec fn meet(a: [Pattern], b: [Pattern]) -> Bool { shared(a, b) > 0 }
+
+// Returns the selection of every cell of an array.
+pub fn whole(shape: [Natural]) -> Selection {
+  claim every cell: Cell {
+    selects(result, cell)
+      == (cell.size == shape.size and every axis, length in shape { 0 <= cell[axis] < length })
+  }
+
+  shape.map(length => Pattern.run(0, length))
+}
 
 // Returns the cell in both selections that has the lowest coordinates.
 pub fn first_shared(a: [Pattern], b: [Pattern]) -> Cell? {

@@ -1,0 +1,57 @@
+// These tests run the real main on a simulated machine.
+import server/scenarios { CommandResult, run_command }
+
+const halves = """
+  array 100 8
+  writer even  start 0 0  spacing 2 1  block 1 8  count 50 1
+  writer odd   start 1 0  spacing 2 1  block 1 8  count 50 1
+  """
+
+fn with_tool(scene: fn()) {
+  scenarios.run(main, autostart: false, files: [("halves", halves)], scene)
+}
+
+fn expect_report(input: Str, exit_code: Int, report: Str) {
+  with_tool(() => {
+    expect run_command("", input: input) == CommandResult { exit_code, stdout: report + "\n" }
+  })
+}
+
+test "writers that fill the array between them" with scenarios {
+  expect_report(halves, 0, """
+    Array: 100 x 8 (800 cells)
+    Workers: 2 writers, 0 readers
+
+    Collisions: none
+    """)
+}
+
+test "each colliding pair is shown with its count and a cell" with scenarios {
+  plan = halves + "\nwriter stray  start 7 5  spacing 3 1  block 1 1  count 3 1"
+  expect_report(plan, 1, """
+    Array: 100 x 8 (800 cells)
+    Workers: 3 writers, 0 readers
+
+    Collisions: 2
+      even and stray share 1 cell, first at [10, 5]
+      odd and stray share 2 cells, first at [7, 5]
+    """)
+}
+
+test "a plan is read from a file or from standard input" with scenarios {
+  with_tool(() => {
+    expect run_command("halves") == run_command("", input: halves)
+    expect run_command("halves") == run_command("-", input: halves)
+  })
+}
+
+test "a plan that can't be read exits with 2, and prints no report" with scenarios {
+  with_tool(() => {
+    expect run_command("x")
+      == CommandResult { exit_code: 2, stderr: "slices: \"x\": no such file or folder\n" }
+    expect run_command("", input: "")
+      == CommandResult { exit_code: 2, stderr: "slices: the plan has no array line\n" }
+    expect run_command("", input: "array 5\nwriter a start 0")
+      == CommandResult { exit_code: 2, stderr: "slices: line 2: spacing is missing\n" }
+  })
+}
