@@ -7,7 +7,7 @@ import system
 import ./plan
 import ./report
 
-// Checks whether workers' strided selections from an array collide.
+// Checks whether workers' strided selections from an array collide or leave gaps.
 //
 // A plan has an array line, and then a line for each writer or reader. Each field has a number for
 // each axis.
@@ -23,8 +23,8 @@ data Options {
 Options is cli.Cli { plan as "PLAN" }
 
 table Exit    | code: u8 {
-  sound       | 0
-  unsound     | 1
+  covered     | 0
+  not_covered | 1
   bad_input   | 2
   lost_output | 3
 }
@@ -44,10 +44,10 @@ fn main() -> u8 {
     return complain(:bad_input, place + e.message)
   }
 
-  var is_sound = false
-  io.with_stdout(add => { is_sound = report.write(parsed, add) }) catch e {
+  var is_covered = false
+  io.with_stdout(add => { is_covered = report.write(parsed, add) }) catch e {
     return complain(:lost_output, "the report is incomplete: {e}")
   }
 
-  if is_sound { Exit.sound.code } else { Exit.unsound.code }
+  if is_covered { Exit.covered.code } else { Exit.not_covered.code }
 }

@@ -23,6 +23,8 @@ test "writers that fill the array between them" with scenarios {
     Workers: 2 writers, 0 readers
 
     Collisions: none
+
+    Coverage: full. Every cell has exactly one writer.
     """)
 }
 
@@ -35,6 +37,48 @@ test "each colliding pair is shown with its count and a cell" with scenarios {
     Collisions: 2
       even and stray share 1 cell, first at [10, 5]
       odd and stray share 2 cells, first at [7, 5]
+
+    Coverage: not full. Writers collide, which may hide gaps.
+    """)
+}
+
+test "disjoint writers that leave gaps" with scenarios {
+  expect_report("array 12\nwriter a  start 0  spacing 4  block 3  count 3", 1, """
+    Array: 12 (12 cells)
+    Workers: 1 writer, 0 readers
+
+    Collisions: none
+
+    Coverage: not full. No writer for 3 cells.
+    """)
+}
+
+const off_by_one = """
+  writer low   start 0  spacing 1  block 5  count 1
+  writer high  start 4  spacing 1  block 5  count 1
+  """
+
+test "counts that add up to the array's size aren't enough" with scenarios {
+  expect_report("array 10\n" + off_by_one, 1, """
+    Array: 10 (10 cells)
+    Workers: 2 writers, 0 readers
+
+    Collisions: 1
+      low and high share 1 cell, first at [4]
+
+    Coverage: not full. Writers collide, which may hide gaps.
+    """)
+}
+
+test "writers that collide and also fall short" with scenarios {
+  expect_report("array 13\n" + off_by_one, 1, """
+    Array: 13 (13 cells)
+    Workers: 2 writers, 0 readers
+
+    Collisions: 1
+      low and high share 1 cell, first at [4]
+
+    Coverage: not full. Writers collide. No writer for at least 3 cells.
     """)
 }
 

@@ -1,22 +1,31 @@
 // Words the findings about a plan.
 import big { Nat }
 import io
+import ./coverage { Supply }
 import ./overlap { Collisions }
 import ./plan { Plan, Worker }
-import ./selection
+import ./selection { Cell, is_inside }
 
 // Passes the report to `add` in pieces, since it can have a line for every pair of workers. Returns
-// true if it found nothing wrong.
+// true if the array is fully covered.
 pub fn write(plan: Plan, add: fn([u8]) fails io.Error) -> Bool {
+  claim if succeeds and result {
+    every cell: Cell {
+      if is_inside(plan.shape, cell) { coverage.writer_count(plan.writers, cell) == 1 }
+    }
+  }
+
   collisions = overlap.collisions(plan.writers)
-  write_summary(plan, add)
+  array = coverage.supply(selection.whole(plan.shape), plan.writers, collisions)
+  write_summary(plan, array.size, add)
   write_collisions(plan.writers, collisions, add)
-  collisions.all(found => found.is_empty())
+  add("\nCoverage: {verdict(array)}\n")
+  array.coverage is :full
 }
 
-fn write_summary(plan: Plan, add: fn([u8]) fails io.Error) {
+fn write_summary(plan: Plan, size: Nat, add: fn([u8]) fails io.Error) {
   lengths = plan.shape.map(length => length.with_commas()).join(" x ")
-  add("Array: {lengths} ({cells(selection.count(selection.whole(plan.shape)))})\n")
+  add("Array: {lengths} ({cells(size)})\n")
   writers = plan.writers.size.with_noun("writer", "writers")
   add("Workers: {writers}, {plan.readers.size.with_noun("reader", "readers")}\n")
 }
@@ -29,6 +38,15 @@ fn write_collisions(writers: [Worker], collisions: Collisions, add: fn([u8]) fai
       names = "{writers[first].name} and {writers[each.writer].name}"
       add("  {names} share {cells(each.count)}, first at {each.cell}\n")
     }
+  }
+}
+
+fn verdict(array: Supply) -> Text {
+  match array.coverage {
+    :full => "full. Every cell has exactly one writer."
+    :gaps(unwritten) => "not full. No writer for {cells(unwritten)}."
+    :contested(at_least) if at_least.is_zero() => "not full. Writers collide, which may hide gaps."
+    :contested(at_least) => "not full. Writers collide. No writer for at least {cells(at_least)}."
   }
 }
 

@@ -22,12 +22,13 @@ pub spec fn shared(a: [Pattern], b: [Pattern]) -> Int { cells(a).count(cell => s
 
 pub spec fn meet(a: [Pattern], b: [Pattern]) -> Bool { shared(a, b) > 0 }
 
+pub spec fn is_inside(shape: [Natural], cell: [Int]) -> Bool {
+  cell.size == shape.size and every axis, length in shape { 0 <= cell[axis] < length }
+}
+
 // Returns the selection of every cell of an array.
 pub fn whole(shape: [Natural]) -> Selection {
-  claim every cell: Cell {
-    selects(result, cell)
-      == (cell.size == shape.size and every axis, length in shape { 0 <= cell[axis] < length })
-  }
+  claim every cell: Cell { selects(result, cell) == is_inside(shape, cell) }
 
   shape.map(length => Pattern.run(0, length))
 }

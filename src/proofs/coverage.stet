@@ -1,0 +1,150 @@
+part of coverage
+
+spec fn has_rivals(suppliers: [Overlap], collisions: [List<Overlap>]) -> Bool {
+  any supplier in suppliers {
+    supplier.writer < collisions.size and any rival in collisions[supplier.writer] {
+      any each in suppliers { each.writer == rival.writer }
+    }
+  }
+}
+
+proof fn rivals_are_collisions(
+  suppliers: [Overlap],
+  target: [Pattern],
+  writers: [Worker],
+  collisions: [List<Overlap>],
+) {
+  require are_overlaps(suppliers, target, writers, 0), are_collisions(collisions, writers)
+  claim has_rivals(suppliers, collisions) == not suppliers_are_disjoint(target, writers)
+
+  prove every second in 0..writers.size {
+    every first in 0..second {
+      if meet(target, writers[first].selection)
+          and meet(target, writers[second].selection)
+          and meet(writers[first].selection, writers[second].selection) {
+        has_rivals(suppliers, collisions)
+      }
+    }
+  } by {
+    overlap.is_listed(suppliers, target, writers, 0, first)
+    overlap.is_listed(suppliers, target, writers, 0, second)
+    overlap.is_listed(collisions[first], writers[first].selection, writers, first + 1, second)
+  }
+
+  prove every supplier in suppliers {
+    every rival in collisions[supplier.writer] {
+      if any each in suppliers { each.writer == rival.writer } {
+        not suppliers_are_disjoint(target, writers)
+      }
+    }
+  } by {
+    first = supplier.writer
+    overlap.is_listed(suppliers, target, writers, 0, first)
+    overlap.is_listed(suppliers, target, writers, 0, rival.writer)
+    overlap.is_listed(collisions[first], writers[first].selection, writers, first + 1, rival.writer)
+  }
+}
+
+spec fn supplied_by(target: [Pattern], writers: [Worker], at: Int) -> Int {
+  if 0 <= at < writers.size { shared(target, writers[at].selection) } else { 0 }
+}
+
+proof fn suppliers_add_up(suppliers: [Overlap], target: [Pattern], writers: [Worker]) {
+  require are_overlaps(suppliers, target, writers, 0)
+  claim suppliers.sum(supplier => supplier.count.value()) == supplied(target, writers)
+
+  prove suppliers.sum(supplier => supplier.count.value())
+    == suppliers.map(supplier => supplier.writer).sum(at => supplied_by(target, writers, at))
+
+  others_add_nothing(target, writers, writers.size)
+}
+
+proof fn others_add_nothing(target: [Pattern], writers: [Worker], limit: Int) {
+  require 0 <= limit <= writers.size
+  claim range_list(0, limit)
+      .filter(at => 0 <= at < writers.size and meet(target, writers[at].selection))
+      .sum(at => supplied_by(target, writers, at))
+    == supplied(target, writers[..limit])
+
+  if limit > 0 { others_add_nothing(target, writers, limit - 1) }
+}
+
+// Adding up by writers gives the same total as adding up by cells.
+proof fn counted_both_ways(some_cells: [List<Int>], writers: [Worker]) {
+  claim writers.sum(writer => some_cells.count(cell => selects(writer.selection, cell)))
+    == some_cells.sum(cell => writer_count(writers, cell))
+
+  if writers.size > 0 {
+    counted_both_ways(some_cells, writers[..writers.size - 1])
+    one_more_writer(some_cells, writers)
+  }
+}
+
+proof fn one_more_writer(some_cells: [List<Int>], writers: [Worker]) {
+  require writers.size > 0
+  claim some_cells.sum(cell => writer_count(writers, cell))
+    == some_cells.sum(cell => writer_count(writers[..writers.size - 1], cell))
+      + some_cells.count(cell => selects(writers[writers.size - 1].selection, cell))
+
+  if some_cells.size > 0 { one_more_writer(some_cells[..some_cells.size - 1], writers) }
+}
+
+proof fn shortfall_is_unwritten(some_cells: [List<Int>], writers: [Worker]) {
+  claim some_cells.size - some_cells.sum(cell => writer_count(writers, cell))
+    <= some_cells.count(cell => writer_count(writers, cell) == 0)
+  claim if every cell in some_cells { writer_count(writers, cell) <= 1 } {
+    some_cells.size - some_cells.sum(cell => writer_count(writers, cell))
+      == some_cells.count(cell => writer_count(writers, cell) == 0)
+  }
+
+  if some_cells.size > 0 {
+    shortfall_is_unwritten(some_cells[..some_cells.size - 1], writers)
+  }
+}
+
+proof fn at_most_one_writer(target: [Pattern], writers: [Worker], cell: [Int]) {
+  require suppliers_are_disjoint(target, writers), selects(target, cell)
+  claim writer_count(writers, cell) <= 1
+
+  if writers.last() is some(last) {
+    earlier = writers[..writers.size - 1]
+    at_most_one_writer(target, earlier, cell)
+    if selects(last.selection, cell) {
+      selection.sharing_is_meeting(target, last.selection, cell)
+      prove every writer in earlier { not selects(writer.selection, cell) } by {
+        selection.sharing_is_meeting(target, writer.selection, cell)
+        selection.sharing_is_meeting(writer.selection, last.selection, cell)
+      }
+    }
+  }
+}
+
+proof fn counts_and_cells(target: [Pattern], writers: [Worker]) {
+  claim cells(target).size - supplied(target, writers) <= unwritten(target, writers)
+  claim if suppliers_are_disjoint(target, writers) {
+    cells(target).size - supplied(target, writers) == unwritten(target, writers)
+  }
+
+  claim if suppliers_are_disjoint(target, writers) and unwritten(target, writers) == 0 {
+    every cell: Cell {
+      if selects(target, cell) { writer_count(writers, cell) == 1 }
+    }
+  }
+
+  counted_both_ways(cells(target), writers)
+  shortfall_is_unwritten(cells(target), writers)
+  if suppliers_are_disjoint(target, writers) {
+    selection.cells_are_selected(target)
+    prove every cell in cells(target) { writer_count(writers, cell) <= 1 } by {
+      at_most_one_writer(target, writers, cell)
+    }
+
+    if unwritten(target, writers) == 0 {
+      prove every cell: Cell {
+        if selects(target, cell) { writer_count(writers, cell) == 1 }
+      } by {
+        selection.selected_is_in_cells(target, cell)
+      }
+    }
+  }
+}
