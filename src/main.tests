@@ -82,6 +82,59 @@ test "writers that collide and also fall short" with scenarios {
     """)
 }
 
+test "each reader lists its writers, and readers never collide" with scenarios {
+  readers = """
+    reader top   start 0 0  spacing 1 1  block 5 8  count 1 1
+    reader row   start 3 2  spacing 1 1  block 1 4  count 1 1
+    reader idle  start 0 0  spacing 1 1  block 1 1  count 0 0
+    """
+
+  expect_report(halves + "\n" + readers, 0, """
+    Array: 100 x 8 (800 cells)
+    Workers: 2 writers, 3 readers
+
+    Collisions: none
+
+    Reader top: 40 cells
+      even supplies 24 cells, first at [0, 0]
+      odd supplies 16 cells, first at [1, 0]
+
+    Reader row: 4 cells
+      odd supplies 4 cells, first at [3, 2]
+
+    Reader idle: 0 cells
+
+    Coverage: full. Every cell has exactly one writer.
+    """)
+}
+
+test "a reader's gaps are exact unless its own writers collide" with scenarios {
+  readers = """
+    reader all   start 0  spacing 1  block 13  count 1
+    reader tail  start 7  spacing 1  block 6   count 1
+    """
+
+  expect_report("array 13\n{off_by_one}\n{readers}", 1, """
+    Array: 13 (13 cells)
+    Workers: 2 writers, 2 readers
+
+    Collisions: 1
+      low and high share 1 cell, first at [4]
+
+    Reader all: 13 cells
+      low supplies 5 cells, first at [0]
+      high supplies 5 cells, first at [4]
+      Some of these writers collide, so their counts may overlap and hide gaps.
+      No writer for at least 3 cells.
+
+    Reader tail: 6 cells
+      high supplies 2 cells, first at [7]
+      No writer for 4 cells.
+
+    Coverage: not full. Writers collide. No writer for at least 3 cells.
+    """)
+}
+
 test "a plan is read from a file or from standard input" with scenarios {
   with_tool(() => {
     expect run_command("halves") == run_command("", input: halves)

@@ -19,6 +19,15 @@ pub fn write(plan: Plan, add: fn([u8]) fails io.Error) -> Bool {
   array = coverage.supply(selection.whole(plan.shape), plan.writers, collisions)
   write_summary(plan, array.size, add)
   write_collisions(plan.writers, collisions, add)
+  for reader in plan.readers {
+    write_reader(
+      reader.name,
+      coverage.supply(reader.selection, plan.writers, collisions),
+      plan.writers,
+      add,
+    )
+  }
+
   add("\nCoverage: {verdict(array)}\n")
   array.coverage is :full
 }
@@ -37,6 +46,22 @@ fn write_collisions(writers: [Worker], collisions: Collisions, add: fn([u8]) fai
     for each in found {
       names = "{writers[first].name} and {writers[each.writer].name}"
       add("  {names} share {cells(each.count)}, first at {each.cell}\n")
+    }
+  }
+}
+
+fn write_reader(name: Str, supply: Supply, writers: [Worker], add: fn([u8]) fails io.Error) {
+  add("\nReader {name}: {cells(supply.size)}\n")
+  for each in supply.suppliers {
+    add("  {writers[each.writer].name} supplies {cells(each.count)}, first at {each.cell}\n")
+  }
+
+  match supply.coverage {
+    :full => {}
+    :gaps(unwritten) => add("  No writer for {cells(unwritten)}.\n")
+    :contested(at_least) => {
+      add("  Some of these writers collide, so their counts may overlap and hide gaps.\n")
+      if not at_least.is_zero() { add("  No writer for at least {cells(at_least)}.\n") }
     }
   }
 }
