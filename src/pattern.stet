@@ -75,6 +75,12 @@ pub fn Pattern.run(start: Natural, end: Natural) -> Pattern {
   Pattern { cycle: Cycle { start, spacing: 1, block: 1 }, end }
 }
 
+pub fn Pattern.contains(self, position: Int) -> Bool {
+  claim result == @has(position)
+
+  @cycle.start <= position < @end and (position - @cycle.start) % @cycle.spacing < @cycle.block
+}
+
 pub fn Pattern.first_shared(self, other: Pattern) -> Int? {
   claim if result is some(first) { @has(first) and other.has(first) }
   claim every position: Int {
@@ -90,8 +96,19 @@ pub fn Pattern.first_shared(self, other: Pattern) -> Int? {
 pub fn Pattern.count_shared(self, other: Pattern) -> Natural {
   claim result == @positions().count(position => other.has(position))
 
+  proof all_are_below_end(self, other)
+  @count_shared_below(other, @end)
+}
+
+pub spec fn Pattern.shared_below(self, other: Pattern, limit: Int) -> Int {
+  range_list(0, limit).count(position => @has(position) and other.has(position))
+}
+
+pub fn Pattern.count_shared_below(self, other: Pattern, limit: Natural) -> Natural {
+  claim result == @shared_below(other, limit)
+
   from = max(@cycle.start, other.cycle.start)
-  to = min(@end, other.end)
-  proof shared_positions(self, other)
+  to = min(limit, min(@end, other.end))
+  proof shared_by_cycles(self, other, limit)
   if from < to { @cycle.count_shared(other.cycle, from, to) } else { 0 }
 }

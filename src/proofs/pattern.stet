@@ -43,26 +43,18 @@ proof fn separate_blocks(blocks: Blocks, pattern: Pattern, position: Int) {
   }
 }
 
-proof fn shared_positions(pattern: Pattern, other: Pattern) {
-  claim pattern.positions().count(position => other.has(position)) == pattern.cycle.shared(
-    other.cycle,
-    max(pattern.cycle.start, other.cycle.start),
-    min(pattern.end, other.end),
-  )
-
-  shared_below(pattern, other, pattern.end)
+pub proof fn all_are_below_end(pattern: Pattern, other: Pattern) {
+  claim pattern.positions().count(position => other.has(position))
+    == pattern.shared_below(other, pattern.end)
 }
 
-proof fn shared_below(pattern: Pattern, other: Pattern, limit: Int) {
-  require 0 <= limit <= pattern.end
-  claim range_list(0, limit)
-      .filter(position => pattern.has(position))
-      .count(position => other.has(position))
-    == pattern.cycle.shared(
-      other.cycle,
-      max(pattern.cycle.start, other.cycle.start),
-      min(limit, other.end),
-    )
+proof fn shared_by_cycles(pattern: Pattern, other: Pattern, limit: Int) {
+  require limit >= 0
+  claim pattern.shared_below(other, limit) == pattern.cycle.shared(
+    other.cycle,
+    max(pattern.cycle.start, other.cycle.start),
+    min(limit, min(pattern.end, other.end)),
+  )
 
-  if limit > 0 { shared_below(pattern, other, limit - 1) }
+  if limit > 0 { shared_by_cycles(pattern, other, limit - 1) }
 }

@@ -1,0 +1,120 @@
+// Finds a cell that has no writer, when the writers' counts fall short of their target's size.
+part proofs/gap
+
+import big { Nat }
+import ./pattern { Pattern }
+import ./plan { Worker }
+import ./selection { Cell, Selection, cells, meet, selects, shared }
+
+// Chooses one coordinate at a time, always keeping to a part of the target that's still short. If
+// the writers are disjoint, that leads to the first unwritten cell.
+pub fn find(target: [Pattern], writers: [Worker]) -> Cell {
+  proved require writers.sum(writer => shared(target, writer.selection)) < cells(target).size
+  claim selects(target, result)
+  claim every writer in writers { not selects(writer.selection, result) }
+
+  var cell = Cell(), candidates = meeting(target, writers)
+  for axis in 0..target.size {
+    invariant selects(target[..axis], cell)
+    invariant every axes in candidates { axes.size == target.size }
+    invariant total_from(target, candidates, axis) < cells(target[axis..]).size
+    invariant every writer in writers {
+      if meet(target, writer.selection)
+          and writer.selection.size == target.size
+          and selects(writer.selection[..axis], cell) {
+        candidates.has(writer.selection)
+      }
+    }
+
+    cross_section = selection.count(target[axis + 1..])
+    layers = layers_of(target, candidates, axis)
+    proof size_by_axes(target[axis..])
+    position = short_position(target[axis], cross_section, layers)
+    proof narrowed(target, candidates, axis, layers, position)
+    cell.push(position)
+    candidates.retain(axes => axes[axis].contains(position))
+  }
+
+  proof none_are_left(target, candidates)
+  prove every writer in writers { not selects(writer.selection, cell) } by {
+    selection.sharing_is_meeting(target, writer.selection, cell)
+  }
+
+  cell
+}
+
+fn meeting(target: [Pattern], writers: [Worker]) -> List<Selection> {
+  claim every axes in result { axes.size == target.size }
+  claim total_from(target, result, 0) == writers.sum(writer => shared(target, writer.selection))
+  claim every writer in writers {
+    if meet(target, writer.selection) { result.has(writer.selection) }
+  }
+
+  var found = List<Selection>()
+  for at, writer in writers {
+    invariant every axes in found { axes.size == target.size }
+    invariant total_from(target, found, 0)
+      == writers[..at].sum(each => shared(target, each.selection))
+    invariant every each in writers[..at] {
+      if meet(target, each.selection) { found.has(each.selection) }
+    }
+
+    if selection.first_shared(target, writer.selection) is not none { found.push(writer.selection) }
+  }
+
+  found
+}
+
+// A writer, seen along one axis. At each position in its pattern, it supplies `weight` cells.
+data Layer { pattern: Pattern, weight: Nat }
+
+fn layers_of(target: [Pattern], candidates: [Selection], axis: Size) -> List<Layer> {
+  proved require axis < target.size, every axes in candidates { axes.size == target.size }
+  claim are_layers(result, target, candidates, axis)
+  claim supplied_below(target[axis], result, target[axis].end)
+    == total_from(target, candidates, axis)
+
+  layers = candidates.map(axes => Layer {
+    pattern: axes[axis],
+    weight: selection.count_shared(target[axis + 1..], axes[axis + 1..]),
+  })
+
+  proof layers_add_up(target, candidates, axis, layers)
+  layers
+}
+
+// Bisects the axis for a position at which the layers supply fewer cells than the target has there.
+fn short_position(along: Pattern, cross_section: Nat, layers: [Layer]) -> Int {
+  proved require is_short(along, cross_section.value(), layers, along.end)
+  claim along.has(result) and supplied_at(layers, result) < cross_section.value()
+
+  var low = 0, high: Int = along.end
+  proof nothing_below_zero(along, layers)
+  while high - low > 1 {
+    invariant 0 <= low < high
+    invariant not is_short(along, cross_section.value(), layers, low)
+    invariant is_short(along, cross_section.value(), layers, high)
+
+    middle = low + (high - low) / 2
+    if falls_short(along, cross_section, layers, middle) { high = middle } else { low = middle }
+  }
+
+  proof one_more_position(along, layers, low)
+  low
+}
+
+fn falls_short(along: Pattern, cross_section: Nat, layers: [Layer], limit: Int) -> Bool {
+  require limit >= 0
+  claim result == is_short(along, cross_section.value(), layers, limit)
+
+  var supplied = Nat.zero()
+  for at, layer in layers {
+    invariant supplied.value() == supplied_below(along, layers[..at], limit)
+
+    positions = along.count_shared_below(layer.pattern, limit)
+    supplied = supplied.add(layer.weight.mul(Nat.from_u64(u64(positions))))
+  }
+
+  needed = cross_section.mul(Nat.from_u64(u64(along.count_shared_below(along, limit))))
+  supplied.compare(needed) < 0
+}
