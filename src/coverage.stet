@@ -2,16 +2,20 @@
 part proofs/coverage
 
 import big { Nat }
+import ./gap
 import ./overlap { Overlap, are_collisions, are_overlaps }
 import ./pattern { Pattern }
 import ./plan { Worker }
 import ./selection { Cell, cells, meet, selects, shared }
 
+// `cell` is a sample of the cells that have no writer.
+pub data Gaps { count: Nat, cell: Cell }
+
 pub type Coverage =
-  | full                  // Every cell has exactly one writer.
-  | gaps(unwritten: Nat)  // No cell has two writers, and this many have none.
-  // Some of its writers collide, and at least this many cells have none.
-  | contested(at_least: Nat)
+  | full        // Every cell has exactly one writer.
+  | gaps(Gaps)  // No cell has two writers, but some have none.
+  // Some of its writers collide, so there may be more gaps than these.
+  | contested(at_least: Gaps?)
 
 pub data Supply { size: Nat, suppliers: List<Overlap>, coverage: Coverage }
 
@@ -26,6 +30,10 @@ pub spec fn unwritten(target: [Pattern], writers: [Worker]) -> Int {
 // The sum of the writers' counts, which has a cell once for each of its writers.
 pub spec fn supplied(target: [Pattern], writers: [Worker]) -> Int {
   writers.sum(writer => shared(target, writer.selection))
+}
+
+spec fn Gaps.are_real(self, target: [Pattern], writers: [Worker]) -> Bool {
+  @count.value() > 0 and selects(target, @cell) and writer_count(writers, @cell) == 0
 }
 
 spec fn suppliers_are_disjoint(target: [Pattern], writers: [Worker]) -> Bool {
@@ -45,8 +53,13 @@ pub fn supply(target: [Pattern], writers: [Worker], collisions: [List<Overlap>])
   claim (result.coverage is :full)
     == (suppliers_are_disjoint(target, writers) and supplied(target, writers) == cells(target).size)
   claim (result.coverage is :contested(_)) == not suppliers_are_disjoint(target, writers)
-  claim if result.coverage is :gaps(count) { 0 < count.value() == unwritten(target, writers) }
-  claim if result.coverage is :contested(count) { count.value() <= unwritten(target, writers) }
+  claim if result.coverage is :gaps(gaps) {
+    gaps.count.value() == unwritten(target, writers) and gaps.are_real(target, writers)
+  }
+
+  claim if result.coverage is :contested(some(gaps)) {
+    gaps.count.value() <= unwritten(target, writers) and gaps.are_real(target, writers)
+  }
 
   // Nobody is told that all is well while a cell has no writer, or two.
   claim if result.coverage is :full {
@@ -62,11 +75,18 @@ pub fn supply(target: [Pattern], writers: [Worker], collisions: [List<Overlap>])
   proof rivals_are_collisions(suppliers, target, writers, collisions)
   proof counts_and_cells(target, writers)
 
-  coverage: Coverage = if any_collide(suppliers, collisions) {
-    :contested(size.checked_sub(total) else Nat.zero())
+  shortfall = if size.checked_sub(total) is some(count) and not count.is_zero() {
+    Gaps { count, cell: gap.find(target, writers) }
   } else {
-    missing = size.checked_sub(total) else panic("disjoint writers can't overfill their target")
-    if missing.is_zero() { :full } else { :gaps(missing) }
+    none
+  }
+
+  coverage: Coverage = if any_collide(suppliers, collisions) {
+    :contested(shortfall)
+  } else if shortfall is some(gaps) {
+    :gaps(gaps)
+  } else {
+    :full
   }
 
   Supply { size, suppliers, coverage }

@@ -49,7 +49,7 @@ test "disjoint writers that leave gaps" with scenarios {
 
     Collisions: none
 
-    Coverage: not full. No writer for 3 cells.
+    Coverage: not full. No writer for 3 cells, such as [3].
     """)
 }
 
@@ -78,7 +78,7 @@ test "writers that collide and also fall short" with scenarios {
     Collisions: 1
       low and high share 1 cell, first at [4]
 
-    Coverage: not full. Writers collide. No writer for at least 3 cells.
+    Coverage: not full. Writers collide. No writer for at least 3 cells, such as [10].
     """)
 }
 
@@ -125,13 +125,13 @@ test "a reader's gaps are exact unless its own writers collide" with scenarios {
       low supplies 5 cells, first at [0]
       high supplies 5 cells, first at [4]
       Some of these writers collide, so their counts may overlap and hide gaps.
-      No writer for at least 3 cells.
+      No writer for at least 3 cells, such as [10].
 
     Reader tail: 6 cells
       high supplies 2 cells, first at [7]
-      No writer for 4 cells.
+      No writer for 4 cells, such as [9].
 
-    Coverage: not full. Writers collide. No writer for at least 3 cells.
+    Coverage: not full. Writers collide. No writer for at least 3 cells, such as [10].
     """)
 }
 

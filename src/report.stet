@@ -1,7 +1,7 @@
 // Words the findings about a plan.
 import big { Nat }
 import io
-import ./coverage { Supply }
+import ./coverage { Coverage, Gaps, Supply }
 import ./overlap { Collisions }
 import ./plan { Plan, Worker }
 import ./selection { Cell, is_inside }
@@ -20,15 +20,11 @@ pub fn write(plan: Plan, add: fn([u8]) fails io.Error) -> Bool {
   write_summary(plan, array.size, add)
   write_collisions(plan.writers, collisions, add)
   for reader in plan.readers {
-    write_reader(
-      reader.name,
-      coverage.supply(reader.selection, plan.writers, collisions),
-      plan.writers,
-      add,
-    )
+    supply = coverage.supply(reader.selection, plan.writers, collisions)
+    write_reader(reader.name, supply, plan.writers, add)
   }
 
-  add("\nCoverage: {verdict(array)}\n")
+  add("\nCoverage: {verdict(array.coverage)}\n")
   array.coverage is :full
 }
 
@@ -58,22 +54,24 @@ fn write_reader(name: Str, supply: Supply, writers: [Worker], add: fn([u8]) fail
 
   match supply.coverage {
     :full => {}
-    :gaps(unwritten) => add("  No writer for {cells(unwritten)}.\n")
+    :gaps(gaps) => add("  No writer for {describe(gaps)}.\n")
     :contested(at_least) => {
       add("  Some of these writers collide, so their counts may overlap and hide gaps.\n")
-      if not at_least.is_zero() { add("  No writer for at least {cells(at_least)}.\n") }
+      if at_least is some(gaps) { add("  No writer for at least {describe(gaps)}.\n") }
     }
   }
 }
 
-fn verdict(array: Supply) -> Text {
-  match array.coverage {
+fn verdict(array: Coverage) -> Text {
+  match array {
     :full => "full. Every cell has exactly one writer."
-    :gaps(unwritten) => "not full. No writer for {cells(unwritten)}."
-    :contested(at_least) if at_least.is_zero() => "not full. Writers collide, which may hide gaps."
-    :contested(at_least) => "not full. Writers collide. No writer for at least {cells(at_least)}."
+    :gaps(gaps) => "not full. No writer for {describe(gaps)}."
+    :contested(none) => "not full. Writers collide, which may hide gaps."
+    :contested(some(gaps)) => "not full. Writers collide. No writer for at least {describe(gaps)}."
   }
 }
+
+fn describe(gaps: Gaps) -> Text { "{cells(gaps.count)}, such as {gaps.cell}" }
 
 fn cells(count: Nat) -> Text {
   "{count.decimal().with_commas()} {if count.to_u64() == 1 { "cell" } else { "cells" }}"
