@@ -1,0 +1,183 @@
+// Compares whole reports with those of a model that lists every cell.
+import random { Rng }
+
+data Axis { start: Int, spacing: Int, block: Int, count: Int }
+type Cells = Set<List<Int>>
+
+fn positions(axis: Axis) -> List<Int> {
+  var found = List<Int>()
+  for i in 0..axis.count {
+    for offset in 0..axis.block { found.push(axis.start + i * axis.spacing + offset) }
+  }
+
+  found
+}
+
+fn listed(axes: [Axis]) -> Cells {
+  var found: List<List<Int>> = [[]]
+  for axis in axes {
+    found = found.flat_map(cell => positions(axis).map(at => cell + [at]))
+  }
+
+  Set.of(found)
+}
+
+fn cell_count(count: Int) -> Text { count.with_noun("cell", "cells") }
+
+fn sample(both: Cells) -> Text {
+  "{cell_count(both.size)}, first at {both.keys().sorted()[0]}"
+}
+
+// Each line of the report, with every wording that's right for it.
+type Lines = List<List<Text>>
+
+data Findings { is_contested: Bool, gap_sentences: List<Text> }
+
+fn findings(target: Cells, writers: [Cells]) -> Findings {
+  suppliers = writers.filter(writer => writer.has_any(target))
+  var is_contested = false
+  for at, first in suppliers {
+    if suppliers[at + 1..].any(second => first.has_any(second)) { is_contested = true }
+  }
+
+  gaps = target.keys().filter(cell => not writers.any(writer => writer.has(cell))).sorted()
+  shortfall = target.size - suppliers.sum(writer => writer.intersection(target).size)
+  gap_sentences = if not is_contested {
+    gaps.first_items(1).map(cell => "No writer for {cell_count(gaps.size)}, such as {cell}.")
+  } else if shortfall > 0 {
+    gaps.map(cell => "No writer for at least {cell_count(shortfall)}, such as {cell}.")
+  } else {
+    []
+  }
+
+  Findings { is_contested, gap_sentences }
+}
+
+fn collision_lines(writers: [Cells]) -> Lines {
+  var pairs = Lines()
+  for first in 0..writers.size {
+    for second in first + 1..writers.size {
+      both = writers[first].intersection(writers[second])
+      if both.size > 0 {
+        pairs.push(["  w{first} and w{second} share {sample(both)}"])
+      }
+    }
+  }
+
+  heading: Lines = [
+    [""],
+    [if pairs.is_empty() { "Collisions: none" } else { "Collisions: {pairs.size}" }],
+  ]
+  heading + pairs
+}
+
+fn reader_lines(name: Str, reader: Cells, writers: [Cells]) -> Lines {
+  var lines: Lines = [[""], ["Reader {name}: {cell_count(reader.size)}"]]
+  for at, writer in writers {
+    both = writer.intersection(reader)
+    if both.size > 0 { lines.push(["  w{at} supplies {sample(both)}"]) }
+  }
+
+  found = findings(reader, writers)
+  if found.is_contested {
+    lines.push(["  Some of these writers collide, so their counts may overlap and hide gaps."])
+  }
+
+  if found.gap_sentences.size > 0 { lines.push(found.gap_sentences.map(each => "  {each}")) }
+  lines
+}
+
+fn verdicts(array: Cells, writers: [Cells]) -> List<Text> {
+  if is_partition(array, writers) {
+    return ["Coverage: full. Every cell has exactly one writer."]
+  }
+
+  found = findings(array, writers)
+  if found.gap_sentences.is_empty() {
+    return ["Coverage: not full. Writers collide, which may hide gaps."]
+  }
+
+  collide = if found.is_contested { "Writers collide. " } else { "" }
+  found.gap_sentences.map(each => "Coverage: not full. {collide}{each}")
+}
+
+fn is_partition(array: Cells, writers: [Cells]) -> Bool {
+  array.all(cell => writers.count(writer => writer.has(cell)) == 1)
+}
+
+fn plan_line(worker: Str, axes: [Axis]) -> Text {
+  starts = axes.map(axis => "{axis.start}").join(" ")
+  spacings = axes.map(axis => "{axis.spacing}").join(" ")
+  blocks = axes.map(axis => "{axis.block}").join(" ")
+  counts = axes.map(axis => "{axis.count}").join(" ")
+  "{worker} start {starts} spacing {spacings} block {blocks} count {counts}\n"
+}
+
+fn random_axis(edit rng: Rng, length: Int) -> Axis {
+  loop {
+    axis = Axis {
+      start: rng.below(length),
+      spacing: rng.below(8),
+      block: 1 + rng.below(4),
+      count: 1 + rng.below(5),
+    }
+
+    if rng.below(30) == 0 { return Axis { ..axis, count: 0 } }
+    if positions(axis).all(at => at < length) { return axis }
+  }
+}
+
+// Random selections almost never fit together, so this deals the array out to some writers.
+fn dealt_writers(edit rng: Rng, shape: [Int]) -> List<List<Axis>> {
+  var writers: List<List<Axis>> = [[]]
+  for length in shape {
+    block = if length % 2 == 0 { 1 + rng.below(2) } else { 1 }
+    hands = 1 + rng.below(3)
+    dealt = List.filled_by(hands, hand => Axis {
+      start: hand * block,
+      spacing: hands * block,
+      block,
+      count: (length / block - hand).ceil_div(hands),
+    })
+
+    writers = writers.flat_map(axes => dealt.map(axis => axes + [axis]))
+  }
+
+  writers
+}
+
+test "the report is that of a model that lists every cell" (seed: u64) {
+  var rng = random.new(seed)
+  shape = List.filled_by(1 + rng.below(3), _ => 1 + rng.below(9))
+  var writers = if rng.below(2) == 0 { dealt_writers(edit rng, shape) } else { [] }
+  if writers.size > 0 and rng.below(3) == 0 { _ = writers.remove(rng.below(writers.size)) }
+  for _ in 0..rng.below(3) {
+    writers.push(shape.map(length => random_axis(edit rng, length)))
+  }
+
+  rng.shuffle(edit writers)
+  readers = List.filled_by(rng.below(3), _ => shape.map(length => random_axis(edit rng, length)))
+
+  var input = "array {shape.map(length => "{length}").join(" ")}\n"
+  for at, axes in writers { input += plan_line("writer w{at}", axes) }
+  for at, axes in readers { input += plan_line("reader r{at}", axes) }
+  var output = List<u8>()
+  is_covered = write(plan.parse(input), piece => output.extend(piece))
+
+  array = listed(shape.map(length => Axis { start: 0, spacing: 1, block: 1, count: length }))
+  written = writers.map(axes => listed(axes))
+  var expected: Lines = [
+    ["Array: {shape.map(length => "{length}").join(" x ")} ({cell_count(array.size)})"],
+    [
+      "Workers: {writers.size.with_noun("writer", "writers")}, {readers.size.with_noun("reader", "readers")}",
+    ],
+  ]
+  expected += collision_lines(written)
+  for at, axes in readers { expected += reader_lines("r{at}", listed(axes), written) }
+  expected += [[""], verdicts(array, written)]
+
+  text = output.utf8_lossy()
+  expect text.lines().size == expected.size
+  for at, line in text.lines() { expect expected[at].any(wording => wording == line) }
+  expect is_covered == is_partition(array, written)
+}
