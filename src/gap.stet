@@ -95,7 +95,8 @@ fn short_position(along: Pattern, cross_section: Nat, layers: [Layer]) -> Int {
     invariant not is_short(along, cross_section.value(), layers, low)
     invariant is_short(along, cross_section.value(), layers, high)
 
-    middle = low + (high - low) / 2
+    // Short ranges are the quickest to count, so the range at most doubles until it has a gap.
+    middle = low + min((high - low) / 2, low + 1)
     if falls_short(along, cross_section, layers, middle) { high = middle } else { low = middle }
   }
 
