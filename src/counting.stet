@@ -72,6 +72,7 @@ fn Cycle.count_below(self, position: Int) -> Int {
 
 fn Cycle.count_in_whole_blocks(self, other: Cycle, from: Int, blocks: Int) -> Int {
   proved require @begins_block(from), from >= other.start, blocks >= 0
+  proved require from + blocks * @spacing <= Int.max_value()
   claim result == @shared(other, from, from + blocks * @spacing)
 
   if blocks == 0 { return 0 }
@@ -84,6 +85,7 @@ fn Cycle.count_in_whole_blocks(self, other: Cycle, from: Int, blocks: Int) -> In
 // Adds up `count_below` at `terms` positions that are `stride` apart.
 fn Cycle.total_below(self, from: Int, stride: Int, terms: Int) -> i128 {
   require from >= @start, stride >= 1, terms >= 0
+  proved require from + (terms - 1) * stride <= Int.max_value()
   claim result == @below_each(from, stride, terms)
 
   if terms <= few_blocks {
@@ -107,7 +109,7 @@ fn Cycle.total_below(self, from: Int, stride: Int, terms: Int) -> i128 {
 }
 
 fn doubled_areas(stairs: Staircase, terms: Int) -> Integer {
-  require terms >= 0
+  require terms >= 0, stairs.offset <= u64.max_value()
   claim result.value() == area_total(stairs, terms)
 
   sums = stairs.sums(terms)

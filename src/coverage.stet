@@ -5,7 +5,7 @@ import big { Nat }
 import ./gap
 import ./overlap { Overlap, are_collisions, are_overlaps }
 import ./pattern { Pattern }
-import ./plan { Worker }
+import ./plan { Worker, have_axes }
 import ./selection { Cell, cells, meet, selects, shared }
 
 // `cell` is a sample of the cells that have no writer.
@@ -47,7 +47,7 @@ spec fn suppliers_are_disjoint(target: [Pattern], writers: [Worker]) -> Bool {
 }
 
 pub fn supply(target: [Pattern], writers: [Worker], collisions: [List<Overlap>]) -> Supply {
-  proved require are_collisions(collisions, writers)
+  proved require have_axes(writers, target.size), are_collisions(collisions, writers)
   claim result.size.value() == cells(target).size
   claim are_overlaps(result.suppliers, target, writers, 0)
   claim (result.coverage is :full)

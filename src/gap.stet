@@ -3,12 +3,13 @@ part proofs/gap
 
 import big { Nat }
 import ./pattern { Pattern }
-import ./plan { Worker }
+import ./plan { Worker, have_axes }
 import ./selection { Cell, Selection, cells, meet, selects, shared }
 
 // Chooses one coordinate at a time, always keeping to a part of the target that's still short. If
 // the writers are disjoint, that leads to the first unwritten cell.
 pub fn find(target: [Pattern], writers: [Worker]) -> Cell {
+  proved require have_axes(writers, target.size)
   proved require writers.sum(writer => shared(target, writer.selection)) < cells(target).size
   claim selects(target, result)
   claim every writer in writers { not selects(writer.selection, result) }
@@ -19,9 +20,7 @@ pub fn find(target: [Pattern], writers: [Worker]) -> Cell {
     invariant every axes in candidates { axes.size == target.size }
     invariant total_from(target, candidates, axis) < cells(target[axis..]).size
     invariant every writer in writers {
-      if meet(target, writer.selection)
-          and writer.selection.size == target.size
-          and selects(writer.selection[..axis], cell) {
+      if meet(target, writer.selection) and selects(writer.selection[..axis], cell) {
         candidates.has(writer.selection)
       }
     }
@@ -44,6 +43,7 @@ pub fn find(target: [Pattern], writers: [Worker]) -> Cell {
 }
 
 fn meeting(target: [Pattern], writers: [Worker]) -> List<Selection> {
+  proved require have_axes(writers, target.size)
   claim every axes in result { axes.size == target.size }
   claim total_from(target, result, 0) == writers.sum(writer => shared(target, writer.selection))
   claim every writer in writers {

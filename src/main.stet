@@ -1,6 +1,8 @@
 // slices [PLAN]
 //
 // Reads a plan from the named file or standard input, and prints a report about it.
+must only panic explicitly
+
 import cli
 import io
 import system

@@ -1,7 +1,7 @@
 // Finds the writers that share cells with a selection, or with each other.
 import big { Nat }
 import ./pattern { Pattern }
-import ./plan { Worker }
+import ./plan { Worker, have_axes }
 import ./selection { Cell, meet, selects, shared }
 
 // `writer` is a position in the plan's writers, and `cell` is the first of the shared cells.
@@ -31,7 +31,7 @@ pub spec fn meeting(target: [Pattern], writers: [Worker], from: Size) -> List<In
 }
 
 pub fn overlaps(target: [Pattern], writers: [Worker], from: Size = 0) -> List<Overlap> {
-  require from <= writers.size
+  proved require from <= writers.size, have_axes(writers, target.size)
   claim are_overlaps(result, target, writers, from)
 
   var found = List<Overlap>()
@@ -57,6 +57,7 @@ pub spec fn are_collisions(found: [List<Overlap>], writers: [Worker]) -> Bool {
 }
 
 pub fn collisions(writers: [Worker]) -> Collisions {
+  proved require every writer in writers { have_axes(writers, writer.selection.size) }
   claim are_collisions(result, writers)
 
   // Whichever cell two writers both select, their pair is listed.

@@ -5,7 +5,16 @@ import ./selection { Selection }
 pub data Worker { name: Text, selection: Selection }
 
 // `shape` has the length of each axis. Every worker has a pattern for each, which fits on it.
-pub data Plan { shape: List<Natural>, writers: List<Worker> = [], readers: List<Worker> = [] }
+pub type Plan {
+  pub readonly shape: List<Natural>,
+  pub readonly writers: List<Worker> = [],
+  pub readonly readers: List<Worker> = [],
+}
+  claim have_axes(@writers, @shape.size) and have_axes(@readers, @shape.size)
+
+pub spec fn have_axes(workers: [Worker], axes: Int) -> Bool {
+  every worker in workers { worker.selection.size == axes }
+}
 
 pub data BadPlan { line_number: Int?, message: Text }
 
@@ -65,6 +74,8 @@ fn Parser.read_worker(edit self, role: Role, words: [Str]) {
 }
 
 fn parse_selection(words: [Str], shape: [Natural]) -> Selection {
+  claim if succeeds { result.size == shape.size }
+
   fields = parse_fields(words)
   starts = numbers_of(fields, :start, shape.size)
   spacings = numbers_of(fields, :spacing, shape.size)
@@ -99,7 +110,7 @@ fn parse_fields(words: [Str]) -> Map<Field, List<Natural>> {
       if fields.has(field) { fail BadLine { message: "{field.name} is given twice" } }
       fields[field] = []
       current = field
-    } else if current is some(field) and not word[0].is_letter() {
+    } else if current is some(field) and word.get(0) is not some('a'..='z' | 'A'..='Z') {
       fields.get_or_insert(field, []).push(parse_number(word))
     } else {
       fail BadLine { message: "expected start, spacing, block or count, but found \"{word}\"" }

@@ -36,8 +36,8 @@ fn write_summary(plan: Plan, size: Nat, add: fn([u8]) fails io.Error) {
 }
 
 fn write_collisions(writers: [Worker], collisions: Collisions, add: fn([u8]) fails io.Error) {
-  pairs = collisions.sum(found => found.size)
-  add("\nCollisions: {if pairs == 0 { "none" } else { pairs.with_commas() }}\n")
+  pairs = collisions.sum(found => i128(found.size))
+  add("\nCollisions: {if pairs == 0 { "none" } else { pairs.text().with_commas() }}\n")
   for first, found in collisions {
     for each in found {
       names = "{writers[first].name} and {writers[each.writer].name}"
