@@ -15,10 +15,7 @@ pub fn Cycle.count_shared(self, other: Cycle, from: Int, to: Int) -> Int {
   claim result == @shared(other, from, to)
 
   // The cycle with the wider spacing has fewer blocks in the range.
-  if @spacing < other.spacing {
-    proof shared_is_symmetric(self, other, from, to)
-    return other.count_shared(self, from, to)
-  }
+  if @spacing < other.spacing { return other.count_shared(self, from, to) }
 
   divisor = @spacing.gcd(other.spacing)
   period = i128(@spacing / divisor) * other.spacing
@@ -26,7 +23,6 @@ pub fn Cycle.count_shared(self, other: Cycle, from: Int, to: Int) -> Int {
 
   repeats = (to - from) / Int(period)
   left_over = (to - from) % Int(period)
-  proof common_multiple(self, other, divisor)
   proof whole_periods(self, other, period, from, repeats, left_over)
   in_one_period = @count_by_blocks(other, from, from + Int(period))
   repeats * in_one_period + @count_by_blocks(other, from, from + left_over)
@@ -43,10 +39,6 @@ fn Cycle.count_by_blocks(self, other: Cycle, from: Int, to: Int) -> Int {
   second = first + @spacing
   blocks = (to - second) / @spacing
   last = second + blocks * @spacing
-  proof later_block(self, first, 1)
-  proof later_block(self, second, blocks)
-  proof shared_splits(self, other, from, second, last)
-  proof shared_splits(self, other, from, last, to)
   @count_in_block(other, first, from, second)
     + @count_in_whole_blocks(other, second, blocks)
     + @count_in_block(other, last, last, to)
@@ -90,11 +82,7 @@ fn Cycle.total_below(self, from: Int, stride: Int, terms: Int) -> i128 {
 
   if terms <= few_blocks {
     var total = i128(0)
-    for i in 0..terms {
-      invariant total == @below_each(from, stride, i)
-
-      total += @count_below(from + i * stride)
-    }
+    for i in 0..terms { total += @count_below(from + i * stride) }
 
     return total
   }

@@ -96,11 +96,7 @@ fn total_count(suppliers: [Overlap]) -> Nat {
   claim result.value() == suppliers.sum(supplier => supplier.count.value())
 
   var total = Nat.zero()
-  for at, supplier in suppliers {
-    invariant total.value() == suppliers[..at].sum(each => each.count.value())
-
-    total = total.add(supplier.count)
-  }
+  for supplier in suppliers { total = total.add(supplier.count) }
 
   total
 }

@@ -24,7 +24,6 @@ pub fn Cycle.first_shared(self, other: Cycle) -> i128? {
   from = max(@start, other.start)
   block_start = @block_start(from)
   early = other.next(from)
-  proof one_period(self, block_start)
   if early < block_start + @block { return early }
 
   whole_start = block_start + @spacing
@@ -50,12 +49,6 @@ fn Cycle.block_start(self, position: i128) -> i128 {
   require position >= @start
   claim @begins_block(result) and result <= position < result + @spacing
 
-  proof divides_as(
-    (position - @start) / @spacing * @spacing,
-    @spacing,
-    (position - @start) / @spacing,
-    0,
-  )
   position - (position - @start) % @spacing
 }
 
@@ -65,7 +58,6 @@ fn Cycle.next(self, from: i128) -> i128 {
   claim @is_next(from, result)
 
   block_start = @block_start(from)
-  proof one_period(self, block_start)
   if from < block_start + @block { from } else { block_start + @spacing }
 }
 

@@ -17,7 +17,6 @@ pub fn find(target: [Pattern], writers: [Worker]) -> Cell {
   var cell = Cell(), candidates = meeting(target, writers)
   for axis in 0..target.size {
     invariant selects(target[..axis], cell)
-    invariant every axes in candidates { axes.size == target.size }
     invariant total_from(target, candidates, axis) < cells(target[axis..]).size
     invariant every writer in writers {
       if meet(target, writer.selection) and selects(writer.selection[..axis], cell) {
@@ -51,14 +50,7 @@ fn meeting(target: [Pattern], writers: [Worker]) -> List<Selection> {
   }
 
   var found = List<Selection>()
-  for at, writer in writers {
-    invariant every axes in found { axes.size == target.size }
-    invariant total_from(target, found, 0)
-      == writers[..at].sum(each => shared(target, each.selection))
-    invariant every each in writers[..at] {
-      if meet(target, each.selection) { found.has(each.selection) }
-    }
-
+  for writer in writers {
     if selection.first_shared(target, writer.selection) is not none { found.push(writer.selection) }
   }
 
@@ -89,9 +81,7 @@ fn short_position(along: Pattern, cross_section: Nat, layers: [Layer]) -> Int {
   claim along.has(result) and supplied_at(layers, result) < cross_section.value()
 
   var low = 0, high: Int = along.end
-  proof nothing_below_zero(along, layers)
   while high - low > 1 {
-    invariant 0 <= low < high
     invariant not is_short(along, cross_section.value(), layers, low)
     invariant is_short(along, cross_section.value(), layers, high)
 

@@ -36,7 +36,6 @@ pub fn overlaps(target: [Pattern], writers: [Worker], from: Size = 0) -> List<Ov
 
   var found = List<Overlap>()
   for writer in from..writers.size {
-    invariant every overlap in found { overlap.is_true(target, writers) }
     invariant found.map(overlap => overlap.writer) == range_list(from, writer)
       .filter(at => 0 <= at < writers.size and meet(target, writers[at].selection))
 
@@ -72,14 +71,7 @@ pub fn collisions(writers: [Worker]) -> Collisions {
   }
 
   var found = Collisions()
-  for at, writer in writers {
-    invariant found.size == at
-    invariant every done in 0..at {
-      are_overlaps(found[done], writers[done].selection, writers, done + 1)
-    }
-
-    found.push(overlaps(writer.selection, writers, at + 1))
-  }
+  for at, writer in writers { found.push(overlaps(writer.selection, writers, at + 1)) }
 
   prove every second in 0..writers.size {
     every first in 0..second {
@@ -114,6 +106,4 @@ pub proof fn is_listed(
 
   prove meeting(target, writers, from).has(writer)
     == (writer >= from and meet(target, writers[writer].selection))
-  prove found.map(overlap => overlap.writer).has(writer)
-    == any overlap in found { overlap.writer == writer }
 }

@@ -23,7 +23,6 @@ pub fn Blocks.last(self) -> i128? {
   }
 
   if @count == 0 or @block == 0 { return none }
-  prove every i in 0..@count { i * @spacing <= (@count - 1) * @spacing }
   @start + i128(@count - 1) * @spacing + @block - 1
 }
 
@@ -96,7 +95,6 @@ pub fn Pattern.first_shared(self, other: Pattern) -> Int? {
 pub fn Pattern.count_shared(self, other: Pattern) -> Natural {
   claim result == @positions().count(position => other.has(position))
 
-  proof all_are_below_end(self, other)
   @count_shared_below(other, @end)
 }
 

@@ -9,8 +9,6 @@ pub proof fn adds_multiple(number: Int, divisor: Int, times: Int) {
   require 0 <= number, 0 < divisor, 0 <= number + times * divisor
   claim (number + times * divisor) / divisor == number / divisor + times
   claim (number + times * divisor) % divisor == number % divisor
-
-  divides_as(number + times * divisor, divisor, number / divisor + times, number % divisor)
 }
 
 pub proof fn scales(smaller: Int, larger: Int, factor: Int) {

@@ -41,6 +41,7 @@ pub fn first_shared(a: [Pattern], b: [Pattern]) -> Cell? {
 
   var cell = Cell()
   for axis in 0..a.size {
+    // The coordinates that have been chosen so far suit both selections.
     invariant selects(a[..axis], cell) and selects(b[..axis], cell)
 
     position = a[axis].first_shared(b[axis]) else {

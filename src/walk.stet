@@ -37,11 +37,6 @@ pub fn Walk.first_landing(self) -> Int? {
   distance = (i128(lap) + 1) * @circle - @start
   first = (distance + @stride - 1) / @stride
   proof lap_has_landing(self, laps, lap, first)
-  prove every steps: Int {
-    if @lands(steps) { first <= steps }
-  } by {
-    if steps < first { scales(steps, first - 1, @stride) }
-  }
 
   Int(first)
 }

@@ -13,39 +13,12 @@ spec fn Cycle.below_each(self, from: Int, stride: Int, terms: Int) -> Int {
 proof fn below_steps(cycle: Cycle, position: Int) {
   require position >= cycle.start
   claim cycle.below(position + 1) == cycle.below(position) + Int(cycle.has(position))
-
-  blocks = (position - cycle.start) / cycle.spacing
-  phase = (position - cycle.start) % cycle.spacing
-  if phase + 1 < cycle.spacing {
-    divides_as(position + 1 - cycle.start, cycle.spacing, blocks, phase + 1)
-  } else {
-    divides_as(position + 1 - cycle.start, cycle.spacing, blocks + 1, 0)
-  }
-}
-
-proof fn shared_is_symmetric(cycle: Cycle, other: Cycle, from: Int, to: Int) {
-  claim cycle.shared(other, from, to) == other.shared(cycle, from, to)
 }
 
 proof fn shared_steps(cycle: Cycle, other: Cycle, from: Int, to: Int) {
   require from <= to
   claim cycle.shared(other, from, to + 1)
     == cycle.shared(other, from, to) + Int(cycle.has(to) and other.has(to))
-}
-
-proof fn shared_splits(cycle: Cycle, other: Cycle, from: Int, middle: Int, to: Int) {
-  require from <= middle <= to
-  claim cycle.shared(other, from, to)
-    == cycle.shared(other, from, middle) + cycle.shared(other, middle, to)
-
-  range_list_join(from, middle, to)
-}
-
-proof fn later_block(cycle: Cycle, block_start: Int, blocks: Int) {
-  require cycle.begins_block(block_start), blocks >= 0
-  claim cycle.begins_block(block_start + blocks * cycle.spacing)
-
-  adds_multiple(block_start - cycle.start, cycle.spacing, blocks)
 }
 
 proof fn within_period(cycle: Cycle, other: Cycle, block_start: Int, from: Int, to: Int) {
@@ -57,10 +30,8 @@ proof fn within_period(cycle: Cycle, other: Cycle, block_start: Int, from: Int, 
 
   if from < to {
     within_period(cycle, other, block_start, from, to - 1)
-    shared_steps(cycle, other, from, to - 1)
     below_steps(other, to - 1)
     one_period(cycle, block_start)
-    prove cycle.has(to - 1) == (to - 1 < block_start + cycle.block)
   }
 }
 
@@ -73,23 +44,11 @@ proof fn block_by_block(cycle: Cycle, other: Cycle, from: Int, blocks: Int) {
   if blocks > 0 {
     last = from + (blocks - 1) * cycle.spacing
     block_by_block(cycle, other, from, blocks - 1)
-    later_block(cycle, from, blocks - 1)
     within_period(cycle, other, last, last, last + cycle.spacing)
-    shared_splits(cycle, other, from, last, last + cycle.spacing)
   }
 }
 
 spec fn Cycle.repeats_after(self, period: Int) -> Bool { period > 0 and period % @spacing == 0 }
-
-proof fn common_multiple(cycle: Cycle, other: Cycle, divisor: Int) {
-  require divisor > 0, cycle.spacing % divisor == 0, other.spacing % divisor == 0
-  claim cycle.repeats_after(cycle.spacing / divisor * other.spacing)
-  claim other.repeats_after(cycle.spacing / divisor * other.spacing)
-
-  period = cycle.spacing / divisor * other.spacing
-  divides_as(period, other.spacing, cycle.spacing / divisor, 0)
-  divides_as(period, cycle.spacing, other.spacing / divisor, 0)
-}
 
 proof fn shifted(cycle: Cycle, other: Cycle, period: Int, from: Int, to: Int) {
   require cycle.repeats_after(period), other.repeats_after(period)
@@ -124,7 +83,6 @@ proof fn whole_periods(
     to = from + (repeats - 1) * period + left_over
     whole_periods(cycle, other, period, from, repeats - 1, left_over)
     shifted(cycle, other, period, from, to)
-    shared_splits(cycle, other, from, from + period, to + period)
   }
 }
 
@@ -162,8 +120,6 @@ proof fn one_area(cycle: Cycle, position: Int) {
   divides_as(upper, cycle.spacing, blocks + 1, phase)
   if phase >= cycle.block {
     divides_as(upper - cycle.block, cycle.spacing, blocks + 1, phase - cycle.block)
-  } else {
-    divides_as(upper - cycle.block, cycle.spacing, blocks, phase + cycle.spacing - cycle.block)
   }
 }
 

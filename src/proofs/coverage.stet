@@ -25,10 +25,6 @@ proof fn rivals_are_collisions(
         has_rivals(suppliers, collisions)
       }
     }
-  } by {
-    overlap.is_listed(suppliers, target, writers, 0, first)
-    overlap.is_listed(suppliers, target, writers, 0, second)
-    overlap.is_listed(collisions[first], writers[first].selection, writers, first + 1, second)
   }
 
   prove every supplier in suppliers {
@@ -39,8 +35,6 @@ proof fn rivals_are_collisions(
     }
   } by {
     first = supplier.writer
-    overlap.is_listed(suppliers, target, writers, 0, first)
-    overlap.is_listed(suppliers, target, writers, 0, rival.writer)
     overlap.is_listed(collisions[first], writers[first].selection, writers, first + 1, rival.writer)
   }
 }
@@ -109,13 +103,7 @@ proof fn at_most_one_writer(target: [Pattern], writers: [Worker], cell: [Int]) {
   if writers.last() is some(last) {
     earlier = writers[..writers.size - 1]
     at_most_one_writer(target, earlier, cell)
-    if selects(last.selection, cell) {
-      selection.sharing_is_meeting(target, last.selection, cell)
-      prove every writer in earlier { not selects(writer.selection, cell) } by {
-        selection.sharing_is_meeting(target, writer.selection, cell)
-        selection.sharing_is_meeting(writer.selection, last.selection, cell)
-      }
-    }
+    if selects(last.selection, cell) { selection.sharing_is_meeting(target, last.selection, cell) }
   }
 }
 

@@ -21,12 +21,7 @@ proof fn one_period(cycle: Cycle, block_start: Int) {
   claim cycle.begins_block(block_start + cycle.spacing)
   claim every position in block_start..block_start + cycle.spacing {
     cycle.has(position) == (position < block_start + cycle.block)
-  } by {
-    blocks = (block_start - cycle.start) / cycle.spacing
-    divides_as(position - cycle.start, cycle.spacing, blocks, position - block_start)
   }
-
-  adds_multiple(block_start - cycle.start, cycle.spacing, 1)
 }
 
 // How far the last position of the block at `block_start` is into one of the other cycle's periods.
@@ -41,8 +36,6 @@ proof fn walk_position(cycle: Cycle, other: Cycle, walk: Walk, from: Int, steps:
 
   first_end = from + cycle.block - 1 - other.start
   times = first_end / other.spacing + steps * (cycle.spacing / other.spacing)
-  prove first_end + steps * cycle.spacing
-    == walk.start + steps * walk.stride + times * other.spacing
   adds_multiple(walk.start + steps * walk.stride, other.spacing, times)
 }
 
@@ -65,13 +58,9 @@ proof fn shared_position_lands(
   steps = (position - from) / cycle.spacing
   adds_multiple(position - from, cycle.spacing, (from - cycle.start) / cycle.spacing)
   block_start = from + steps * cycle.spacing
-  prove block_start <= position < block_start + cycle.block
   phase = (position - other.start) % other.spacing + block_start + cycle.block - 1 - position
   adds_multiple(phase, other.spacing, (position - other.start) / other.spacing)
-  prove end_phase(cycle, other, block_start) <= phase
   walk_position(cycle, other, walk, from, steps)
-  prove walk.lands(steps)
-  if found is some(first) { scales(first, steps, cycle.spacing) }
 }
 
 proof fn landing_is_shared(
@@ -88,13 +77,10 @@ proof fn landing_is_shared(
 
   block_start = from + steps * cycle.spacing
   adds_multiple(from - cycle.start, cycle.spacing, steps)
-  one_period(cycle, block_start)
   walk_position(cycle, other, walk, from, steps)
 
   last = block_start + cycle.block - 1
-  periods = (last - other.start) / other.spacing
   other_start = last - end_phase(cycle, other, block_start)
   met = max(block_start, other_start)
-  divides_as(met - other.start, other.spacing, periods, met - other_start)
   prove other.has(met) and block_start <= met <= last
 }

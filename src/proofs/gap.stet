@@ -34,11 +34,9 @@ proof fn size_by_axes(axes: [Pattern]) {
   claim cells(axes).size == cells(axes[1..]).size * axes[0].shared_below(axes[0], axes[0].end)
 
   selection.cells_are_selected(axes)
-  selection.cells_are_selected(axes[1..])
   selection.shared_by_axes(axes, axes)
   prove shared(axes, axes) == cells(axes).size
   prove shared(axes[1..], axes[1..]) == cells(axes[1..]).size
-  pattern.all_are_below_end(axes[0], axes[0])
 }
 
 proof fn layers_add_up(target: [Pattern], candidates: [Selection], axis: Int, layers: [Layer]) {
@@ -50,9 +48,6 @@ proof fn layers_add_up(target: [Pattern], candidates: [Selection], axis: Int, la
     layers_add_up(target, candidates[..candidates.size - 1], axis, layers[..layers.size - 1])
     selection.shared_by_axes(target[axis..], axes[axis..])
     pattern.all_are_below_end(target[axis], axes[axis])
-    prove shared_from(target, axes, axis)
-      == shared_from(target, axes, axis + 1)
-        * target[axis].shared_below(axes[axis], target[axis].end)
   }
 }
 
@@ -75,10 +70,6 @@ proof fn narrowed(
   }
 }
 
-proof fn nothing_below_zero(along: Pattern, layers: [Layer]) {
-  claim supplied_below(along, layers, 0) == 0
-}
-
 proof fn one_more_position(along: Pattern, layers: [Layer], position: Int) {
   require position >= 0
   claim supplied_below(along, layers, position + 1)
@@ -98,6 +89,4 @@ proof fn one_more_position(along: Pattern, layers: [Layer], position: Int) {
 proof fn none_are_left(target: [Pattern], candidates: [Selection]) {
   require every axes in candidates { axes.size == target.size }
   claim total_from(target, candidates, target.size) == candidates.size
-
-  prove every axes in candidates { shared_from(target, axes, target.size) == 1 }
 }

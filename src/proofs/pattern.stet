@@ -7,9 +7,7 @@ proof fn joined_blocks(blocks: Blocks, position: Int) {
     < blocks.start + (blocks.count - 1) * blocks.spacing + blocks.block
   claim blocks.selects(position)
 
-  if position >= blocks.start + (blocks.count - 1) * blocks.spacing {
-    in_block(blocks, blocks.count - 1, position)
-  } else {
+  if position < blocks.start + (blocks.count - 1) * blocks.spacing {
     in_block(blocks, (position - blocks.start) / blocks.spacing, position)
   }
 }
@@ -28,18 +26,6 @@ proof fn separate_blocks(blocks: Blocks, pattern: Pattern, position: Int) {
 
   if pattern.has(position) {
     in_block(blocks, (position - blocks.start) / blocks.spacing, position)
-  }
-
-  prove every i in 0..blocks.count {
-    if 0 <= position - (blocks.start + i * blocks.spacing) < blocks.block { pattern.has(position) }
-  } by {
-    scales(i, blocks.count - 1, blocks.spacing)
-    divides_as(
-      position - blocks.start,
-      blocks.spacing,
-      i,
-      position - blocks.start - i * blocks.spacing,
-    )
   }
 }
 

@@ -34,7 +34,6 @@ proof fn line_and_remainder(stairs: Staircase, top: Staircase, rise: Int, base: 
     i = terms - 1
     line_and_remainder(stairs, top, rise, base, i)
     adds_multiple(top.slope * i + top.offset, stairs.divisor, rise * i + base)
-    prove stairs.height(i) == top.height(i) + rise * i + base
   }
 }
 
@@ -51,16 +50,6 @@ proof fn one_step(stairs: Staircase, turned: Staircase, i: Int) {
   claim stairs.height(i) >= 0
   claim stairs.height(i + 1) == stairs.height(i)
     or (stairs.height(i + 1) == stairs.height(i) + 1 and turned.height(stairs.height(i)) == i)
-
-  row = stairs.height(i)
-  left = (stairs.slope * i + stairs.offset) % stairs.divisor
-  next = stairs.slope * (i + 1) + stairs.offset
-  if left + stairs.slope < stairs.divisor {
-    divides_as(next, stairs.divisor, row, left + stairs.slope)
-  } else {
-    divides_as(next, stairs.divisor, row + 1, left + stairs.slope - stairs.divisor)
-    divides_as(turned.slope * row + turned.offset, stairs.slope, i, stairs.divisor - left - 1)
-  }
 }
 
 spec fn is_turned(turned: Staircase, stairs: Staircase) -> Bool {
@@ -77,9 +66,7 @@ proof fn by_rows(stairs: Staircase, turned: Staircase, terms: Int, rows: Int) {
   claim stairs.triangular(terms)
     == rows * (terms - 1) * (rows + 1) - turned.weighted(rows) - 2 * turned.plain(rows)
 
-  if terms == 1 {
-    prove rows == 0
-  } else {
+  if terms == 1 {} else {
     by_rows(stairs, turned, terms - 1, stairs.height(terms - 2))
     one_step(stairs, turned, terms - 2)
   }

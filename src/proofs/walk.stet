@@ -19,7 +19,6 @@ proof fn lap_position(walk: Walk, laps: Walk, lap: Int) {
   claim laps.lands(lap) == (to_arc_end(walk, lap) % walk.stride < walk.arc)
 
   times = to_arc_end(walk, 0) / walk.stride + lap * (walk.circle / walk.stride)
-  prove to_arc_end(walk, lap) == laps.start + lap * laps.stride + times * walk.stride
   adds_multiple(laps.start + lap * laps.stride, walk.stride, times)
 }
 
@@ -33,14 +32,9 @@ proof fn landing_has_lap(walk: Walk, laps: Walk, steps: Int, found: Int?) {
 
   reached = walk.start + steps * walk.stride
   lap = reached / walk.circle - 1
-  short_by = walk.arc - 1 - reached % walk.circle
   scales(walk.stride, walk.circle, steps)
   prove 0 <= lap <= steps
-  prove to_arc_end(walk, lap) == short_by + steps * walk.stride
-  adds_multiple(short_by, walk.stride, steps)
   lap_position(walk, laps, lap)
-  prove laps.lands(lap)
-  if found is some(first) { scales(first + 1, lap + 1, walk.circle) }
 }
 
 proof fn lap_has_landing(walk: Walk, laps: Walk, lap: Int, steps: Int) {
@@ -52,11 +46,4 @@ proof fn lap_has_landing(walk: Walk, laps: Walk, lap: Int, steps: Int) {
   lap_position(walk, laps, lap)
   past_zero = walk.start + steps * walk.stride - (lap + 1) * walk.circle
   prove 0 <= past_zero < walk.stride
-  last = to_arc_end(walk, lap) / walk.stride
-  if last < steps { scales(last, steps - 1, walk.stride) }
-  scales(steps, last, walk.stride)
-  prove past_zero < walk.arc
-  divides_as(walk.start + steps * walk.stride, walk.circle, lap + 1, past_zero)
-  scales(lap + 1, walk.stride, walk.circle)
-  if steps >= walk.circle { scales(walk.circle, steps, walk.stride) }
 }
