@@ -46,12 +46,16 @@ spec fn suppliers_are_disjoint(target: [Pattern], writers: [Worker]) -> Bool {
   }
 }
 
+// The spec's rule for full coverage.
+pub spec fn is_full(target: [Pattern], writers: [Worker]) -> Bool {
+  suppliers_are_disjoint(target, writers) and supplied(target, writers) == cells(target).size
+}
+
 pub fn supply(target: [Pattern], writers: [Worker], collisions: [List<Overlap>]) -> Supply {
   proved require have_axes(writers, target.size), are_collisions(collisions, writers)
   claim result.size.value() == cells(target).size
   claim are_overlaps(result.suppliers, target, writers, 0)
-  claim (result.coverage is :full)
-    == (suppliers_are_disjoint(target, writers) and supplied(target, writers) == cells(target).size)
+  claim (result.coverage is :full) == is_full(target, writers)
   claim (result.coverage is :contested(_)) == not suppliers_are_disjoint(target, writers)
   claim if result.coverage is :gaps(gaps) {
     gaps.count.value() == unwritten(target, writers) and gaps.are_real(target, writers)

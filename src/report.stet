@@ -9,6 +9,10 @@ import ./selection { Cell, is_inside }
 // Passes the report to `add` in pieces, since it can have a line for every pair of workers. Returns
 // true if the array is fully covered.
 pub fn write(plan: Plan, add: fn([u8]) fails io.Error) -> Bool {
+  claim if succeeds {
+    result == coverage.is_full(selection.whole(plan.shape), plan.writers)
+  }
+
   claim if succeeds and result {
     every cell: Cell {
       if is_inside(plan.shape, cell) { coverage.writer_count(plan.writers, cell) == 1 }
