@@ -16,3 +16,14 @@
 5. A reader's list has every writer that supplies one of its cells, and no other.
 6. A cell that's shown to me as unwritten really has no writer.
 7. I never wait for the array's cells, or a worker's blocks, to be visited one by one.
+
+## Other rules
+- A selection that reaches outside the array is refused, and isn't clipped. Only the first mistake in
+  a plan is reported.
+- A count or a block of 0 selects nothing, wherever it starts. An array with an axis of length 0 has
+  no cells, so it's fully covered.
+- A name is one word, with no `#` or control character. Two writers can't share a name, and nor can
+  two readers, but a writer and a reader can.
+- Only writers collide. Readers may overlap anything, and don't affect the exit code.
+- A reader is warned if any two of its writers collide, even outside the reader's selection.
+- Collisions, readers and suppliers are all listed, in the plan's order.
