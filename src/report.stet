@@ -40,6 +40,11 @@ fn write_summary(plan: Plan, size: Nat, add: fn([u8]) fails io.Error) {
 }
 
 fn write_collisions(writers: [Worker], collisions: Collisions, add: fn([u8]) fails io.Error) {
+  proved require collisions.size == writers.size
+  proved require every found in collisions {
+    every each in found { each.writer < writers.size }
+  }
+
   pairs = collisions.sum(found => i128(found.size))
   add("\nCollisions: {if pairs == 0 { "none" } else { pairs.text().with_commas() }}\n")
   for first, found in collisions {
@@ -51,6 +56,8 @@ fn write_collisions(writers: [Worker], collisions: Collisions, add: fn([u8]) fai
 }
 
 fn write_reader(name: Str, supply: Supply, writers: [Worker], add: fn([u8]) fails io.Error) {
+  proved require every each in supply.suppliers { each.writer < writers.size }
+
   add("\nReader {name}: {cells(supply.size)}\n")
   for each in supply.suppliers {
     add("  {writers[each.writer].name} supplies {cells(each.count)}, first at {each.cell}\n")
