@@ -68,7 +68,8 @@ disjoint writers took 0.2 seconds, and 65,536 took 41. A pair that shares cells 
 - Coverage is full just when the writers are disjoint and their counts add up to the array's size.
   Every cell then has exactly one writer.
 - A cell that's given as unwritten is in the array, or in that reader's selection, and has no writer.
-- No plan makes the program's arithmetic overflow.
+- No plan makes the program's arithmetic overflow, apart from a few running totals. Those have room to
+  spare and are checked at run time, as is the depth of recursion.
 
 ## What's only tested
 
