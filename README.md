@@ -63,6 +63,7 @@ disjoint writers took 0.2 seconds, and 65,536 took 41. A pair that shares cells 
 - Every pair of writers with a cell in common is found, and no other pair. Each comes with a cell
   that both select.
 - A reader's suppliers are just the writers that share a cell with it.
+- The cell that's found for "first at" is the lowest of the shared cells, on every axis.
 - The counts of selected, shared and unwritten cells equal those that listing the cells would give. A
   count that's marked "at least" is never too high.
 - Coverage is full just when the writers are disjoint and their counts add up to the array's size.
@@ -75,5 +76,4 @@ disjoint writers took 0.2 seconds, and 65,536 took 41. A pair that shares cells 
 
 - Reading a plan's text, printing the findings with the right names, and the exit codes. Whole reports
   for random small plans are compared with those of a model that lists every cell.
-- That the cell after "first at" is the lowest of the shared ones.
 - That the program finishes, and quickly, on arrays that are too large to list.

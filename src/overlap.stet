@@ -2,7 +2,7 @@
 import big { Nat }
 import ./pattern { Pattern }
 import ./plan { Worker, have_axes }
-import ./selection { Cell, meet, selects, shared }
+import ./selection { Cell, is_first_shared, meet, selects, shared }
 
 // `writer` is a position in the plan's writers, and `cell` is the first of the shared cells.
 pub data Overlap { writer: Size, count: Nat, cell: Cell }
@@ -10,8 +10,7 @@ pub data Overlap { writer: Size, count: Nat, cell: Cell }
 pub spec fn Overlap.is_true(self, target: [Pattern], writers: [Worker]) -> Bool {
   @writer < writers.size
     and @count.value() == shared(target, writers[@writer].selection)
-    and selects(target, @cell)
-    and selects(writers[@writer].selection, @cell)
+    and is_first_shared(target, writers[@writer].selection, @cell)
 }
 
 // Of the writers from position `from` on, `found` has just those that meet the target, in order.

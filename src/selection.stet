@@ -26,6 +26,16 @@ pub spec fn is_inside(shape: [Natural], cell: [Int]) -> Bool {
   cell.size == shape.size and every axis, length in shape { 0 <= cell[axis] < length }
 }
 
+// No other cell that's in both selections is lower on any axis, so it's also the first of them in
+// whichever order the axes are compared.
+pub spec fn is_first_shared(a: [Pattern], b: [Pattern], cell: [Int]) -> Bool {
+  selects(a, cell) and selects(b, cell) and every other: Cell {
+    if selects(a, other) and selects(b, other) {
+      every axis in 0..cell.size { cell[axis] <= other[axis] }
+    }
+  }
+}
+
 // Returns the selection of every cell of an array.
 pub fn whole(shape: [Natural]) -> Selection {
   claim every cell: Cell { selects(result, cell) == is_inside(shape, cell) }
@@ -37,12 +47,17 @@ pub fn whole(shape: [Natural]) -> Selection {
 pub fn first_shared(a: [Pattern], b: [Pattern]) -> Cell? {
   require a.size == b.size
   claim (result is not none) == meet(a, b)
-  claim if result is some(cell) { selects(a, cell) and selects(b, cell) }
+  claim if result is some(cell) { is_first_shared(a, b, cell) }
 
   var cell = Cell()
   for axis in 0..a.size {
     // The coordinates that have been chosen so far suit both selections.
     invariant selects(a[..axis], cell) and selects(b[..axis], cell)
+    invariant every earlier in 0..axis {
+      every position: Int {
+        if a[earlier].has(position) and b[earlier].has(position) { cell[earlier] <= position }
+      }
+    }
 
     position = a[axis].first_shared(b[axis]) else {
       proof apart_on_one_axis(a, b, axis)
