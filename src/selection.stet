@@ -18,6 +18,21 @@ pub spec fn cells(axes: [Pattern]) -> List<List<Int>> {
   axes[0].positions().flat_map(position => cells(axes[1..]).map(rest => [position] + rest))
 }
 
+// Every count rests on this: `cells` has each selected cell once, and nothing else.
+pub proof fn listed_once(axes: [Pattern], cell: [Int]) {
+  claim cells(axes).count(each => each == cell) == Int(selects(axes, cell))
+
+  if axes.size > 0 {
+    if cell.size > 0 {
+      listed_once(axes[1..], cell[1..])
+      position_once(axes[0], cell[0], axes[0].end)
+      rows_count(axes[0].positions(), cells(axes[1..]), cell)
+    } else {
+      cells_are_selected(axes)
+    }
+  }
+}
+
 pub spec fn shared(a: [Pattern], b: [Pattern]) -> Int { cells(a).count(cell => selects(b, cell)) }
 
 pub spec fn meet(a: [Pattern], b: [Pattern]) -> Bool { shared(a, b) > 0 }

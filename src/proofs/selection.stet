@@ -68,3 +68,32 @@ proof fn row_shared(b: [Pattern], position: Int, rests: [List<Int>]) {
 
   if rests.last() is some(last) { row_shared(b, position, rests[..rests.size - 1]) }
 }
+
+proof fn position_once(pattern: Pattern, position: Int, limit: Int) {
+  require limit >= 0
+  claim range_list(0, limit).filter(each => pattern.has(each)).count(each => each == position)
+    == Int(position < limit and pattern.has(position))
+
+  if limit > 0 { position_once(pattern, position, limit - 1) }
+}
+
+proof fn rows_count(positions: [Int], rests: [List<Int>], cell: [Int]) {
+  require cell.size > 0
+  claim positions
+      .flat_map(position => rests.map(rest => [position] + rest))
+      .count(each => each == cell)
+    == positions.count(each => each == cell[0]) * rests.count(each => each == cell[1..])
+
+  if positions.last() is some(last) {
+    rows_count(positions[..positions.size - 1], rests, cell)
+    row_count(last, rests, cell)
+  }
+}
+
+proof fn row_count(position: Int, rests: [List<Int>], cell: [Int]) {
+  require cell.size > 0
+  claim rests.map(rest => [position] + rest).count(each => each == cell)
+    == if position == cell[0] { rests.count(each => each == cell[1..]) } else { 0 }
+
+  if rests.last() is some(last) { row_count(position, rests[..rests.size - 1], cell) }
+}
