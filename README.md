@@ -66,8 +66,9 @@ disjoint writers took 0.2 seconds, and 65,536 took 41. A pair that shares cells 
 - The cell that's found for "first at" is the lowest of the shared cells, on every axis.
 - The counts of selected, shared and unwritten cells equal those that listing the cells would give. A
   count that's marked "at least" is never too high.
-- Coverage is full just when the writers are disjoint and their counts add up to the array's size.
-  Every cell then has exactly one writer.
+- Every worker in an accepted plan fits inside the array.
+- Coverage is full just when the writers are disjoint and their counts add up to the array's size,
+  which is just when every cell has exactly one writer.
 - A cell that's given as unwritten is in the array, or in that reader's selection, and has no writer.
 - No plan makes the program's arithmetic overflow, apart from a few running totals. Those have room to
   spare and are checked at run time, as is the depth of recursion.

@@ -4,9 +4,9 @@ part proofs/coverage
 import big { Nat }
 import ./gap
 import ./overlap { Overlap, are_collisions, are_overlaps }
-import ./pattern { Pattern }
-import ./plan { Worker, have_axes }
-import ./selection { Cell, cells, meet, selects, shared }
+import ./pattern { Natural, Pattern }
+import ./plan { Plan, Worker, all_fit, have_axes }
+import ./selection { Cell, array_size, cells, is_inside, is_whole, meet, selects, shared }
 
 // `cell` is a sample of the cells that have no writer.
 pub data Gaps { count: Nat, cell: Cell }
@@ -46,9 +46,29 @@ spec fn suppliers_are_disjoint(target: [Pattern], writers: [Worker]) -> Bool {
   }
 }
 
-// The spec's rule for full coverage.
-pub spec fn is_full(target: [Pattern], writers: [Worker]) -> Bool {
+spec fn is_full(target: [Pattern], writers: [Worker]) -> Bool {
   suppliers_are_disjoint(target, writers) and supplied(target, writers) == cells(target).size
+}
+
+pub spec fn are_disjoint(writers: [Worker]) -> Bool {
+  every second in 0..writers.size {
+    every first in 0..second {
+      not meet(writers[first].selection, writers[second].selection)
+    }
+  }
+}
+
+// The spec's rule for full coverage. It counts all of each writer's cells, wherever they are.
+pub spec fn is_covered(plan: Plan) -> Bool {
+  are_disjoint(plan.writers)
+    and plan.writers.sum(writer => cells(writer.selection).size) == array_size(plan.shape)
+}
+
+// What that rule is for: one writer for each of the array's cells, and none for any other.
+pub spec fn is_written_once(plan: Plan) -> Bool {
+  every cell: Cell {
+    writer_count(plan.writers, cell) == Int(is_inside(plan.shape, cell))
+  }
 }
 
 pub fn supply(target: [Pattern], writers: [Worker], collisions: [List<Overlap>]) -> Supply {

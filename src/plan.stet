@@ -1,16 +1,20 @@
 // Reads a plan, which gives the array's shape and each worker's selection.
 import ./pattern { Blocks, Natural, Pattern }
-import ./selection { Selection }
+import ./selection { Selection, fits }
 
 pub data Worker { name: Text, selection: Selection }
 
-// `shape` has the length of each axis. Every worker has a pattern for each, which fits on it.
+// `shape` has the length of each axis.
 pub type Plan {
   pub readonly shape: List<Natural>,
   pub readonly writers: List<Worker> = [],
   pub readonly readers: List<Worker> = [],
 }
-  claim have_axes(@writers, @shape.size) and have_axes(@readers, @shape.size)
+  claim all_fit(@writers, @shape) and all_fit(@readers, @shape)
+
+pub spec fn all_fit(workers: [Worker], shape: [Natural]) -> Bool {
+  every worker in workers { fits(worker.selection, shape) }
+}
 
 pub spec fn have_axes(workers: [Worker], axes: Int) -> Bool {
   every worker in workers { worker.selection.size == axes }
@@ -74,7 +78,7 @@ fn Parser.read_worker(edit self, role: Role, words: [Str]) {
 }
 
 fn parse_selection(words: [Str], shape: [Natural]) -> Selection {
-  claim if succeeds { result.size == shape.size }
+  claim if succeeds { fits(result, shape) }
 
   fields = parse_fields(words)
   starts = numbers_of(fields, :start, shape.size)

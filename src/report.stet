@@ -4,23 +4,18 @@ import io
 import ./coverage { Coverage, Gaps, Supply }
 import ./overlap { Collisions }
 import ./plan { Plan, Worker }
-import ./selection { Cell, is_inside }
+import ./selection
 
 // Passes the report to `add` in pieces, since it can have a line for every pair of workers. Returns
 // true if the array is fully covered.
 pub fn write(plan: Plan, add: fn([u8]) fails io.Error) -> Bool {
-  claim if succeeds {
-    result == coverage.is_full(selection.whole(plan.shape), plan.writers)
-  }
-
-  claim if succeeds and result {
-    every cell: Cell {
-      if is_inside(plan.shape, cell) { coverage.writer_count(plan.writers, cell) == 1 }
-    }
-  }
+  claim if succeeds { result == coverage.is_covered(plan) }
+  claim if succeeds { result == coverage.is_written_once(plan) }
 
   collisions = overlap.collisions(plan.writers)
-  array = coverage.supply(selection.whole(plan.shape), plan.writers, collisions)
+  whole = selection.whole(plan.shape)
+  array = coverage.supply(whole, plan.writers, collisions)
+  proof coverage.full_array(plan, whole)
   write_summary(plan, array.size, add)
   write_collisions(plan.writers, collisions, add)
   for reader in plan.readers {

@@ -41,6 +41,14 @@ pub spec fn is_inside(shape: [Natural], cell: [Int]) -> Bool {
   cell.size == shape.size and every axis, length in shape { 0 <= cell[axis] < length }
 }
 
+pub spec fn fits(axes: [Pattern], shape: [Natural]) -> Bool {
+  axes.size == shape.size and every axis, length in shape { axes[axis].end <= length }
+}
+
+pub spec fn array_size(shape: [Natural]) -> Int {
+  if shape.size == 0 { 1 } else { shape[0] * array_size(shape[1..]) }
+}
+
 // No other cell that's in both selections is lower on any axis, so it's also the first of them in
 // whichever order the axes are compared.
 pub spec fn is_first_shared(a: [Pattern], b: [Pattern], cell: [Int]) -> Bool {
@@ -51,11 +59,21 @@ pub spec fn is_first_shared(a: [Pattern], b: [Pattern], cell: [Int]) -> Bool {
   }
 }
 
+pub spec fn is_whole(axes: [Pattern], shape: [Natural]) -> Bool {
+  axes.size == shape.size and every axis, length in shape {
+    axes[axis].end == length and every position in 0..length { axes[axis].has(position) }
+  }
+}
+
 // Returns the selection of every cell of an array.
 pub fn whole(shape: [Natural]) -> Selection {
   claim every cell: Cell { selects(result, cell) == is_inside(shape, cell) }
+  claim is_whole(result, shape)
+  claim cells(result).size == array_size(shape)
 
-  shape.map(length => Pattern.run(0, length))
+  axes = shape.map(length => Pattern.run(0, length))
+  proof size_of_whole(axes, shape)
+  axes
 }
 
 // Returns the cell in both selections that has the lowest coordinates.

@@ -136,3 +136,93 @@ proof fn counts_and_cells(target: [Pattern], writers: [Worker]) {
     }
   }
 }
+
+// Every writer is inside the array, so judging them as its suppliers leaves out none of their
+// cells.
+pub proof fn full_array(plan: Plan, array: [Pattern]) {
+  require is_whole(array, plan.shape), cells(array).size == array_size(plan.shape)
+  claim is_full(array, plan.writers) == is_covered(plan)
+  claim is_full(array, plan.writers) == is_written_once(plan)
+
+  writers = plan.writers
+  all_are_suppliers(array, writers, plan.shape)
+  prove every cell: Cell { selects(array, cell) == is_inside(plan.shape, cell) }
+  prove every cell: Cell {
+    if not is_inside(plan.shape, cell) { writer_count(writers, cell) == 0 }
+  }
+
+  counts_and_cells(array, writers)
+  if is_written_once(plan) {
+    written_once_is_disjoint(plan)
+    selection.cells_are_selected(array)
+    prove every cell in cells(array) { writer_count(writers, cell) == 1 } by {
+      written_once(plan, cell)
+    }
+
+    prove unwritten(array, writers) == 0
+  }
+}
+
+proof fn all_are_suppliers(array: [Pattern], writers: [Worker], shape: [Natural]) {
+  require is_whole(array, shape), all_fit(writers, shape)
+  claim supplied(array, writers) == writers.sum(writer => cells(writer.selection).size)
+  claim suppliers_are_disjoint(array, writers) == are_disjoint(writers)
+
+  prove every writer in writers {
+    shared(array, writer.selection) == cells(writer.selection).size
+  } by {
+    selection.shared_with_whole(array, writer.selection, shape)
+  }
+
+  prove every second in 0..writers.size {
+    every first in 0..second {
+      if meet(writers[first].selection, writers[second].selection) {
+        meet(array, writers[first].selection) and meet(array, writers[second].selection)
+      }
+    }
+  } by {
+    cell = shared_cell(writers[first].selection, writers[second].selection)
+    selection.selected_is_in_cells(writers[second].selection, cell)
+  }
+}
+
+spec fn shared_cell(a: [Pattern], b: [Pattern]) -> List<Int> {
+  claim if meet(a, b) { selects(a, result) and selects(b, result) }
+
+  proof selection.cells_are_selected(a)
+
+  at = cells(a).find_where(cell => selects(b, cell)) else return []
+  cells(a)[at]
+}
+
+proof fn written_once(plan: Plan, cell: [Int]) {
+  require is_written_once(plan), is_inside(plan.shape, cell)
+  claim writer_count(plan.writers, cell) == 1
+}
+
+proof fn written_once_is_disjoint(plan: Plan) {
+  require is_written_once(plan)
+  claim are_disjoint(plan.writers)
+
+  writers = plan.writers
+  prove every second in 0..writers.size {
+    every first in 0..second {
+      not meet(writers[first].selection, writers[second].selection)
+    }
+  } by {
+    if meet(writers[first].selection, writers[second].selection) {
+      cell = shared_cell(writers[first].selection, writers[second].selection)
+      written_once(plan, cell)
+      two_writers(writers, first, second, cell)
+    }
+  }
+}
+
+proof fn two_writers(writers: [Worker], first: Int, second: Int, cell: [Int]) {
+  require 0 <= first < second < writers.size
+  require selects(writers[first].selection, cell), selects(writers[second].selection, cell)
+  claim writer_count(writers, cell) >= 2
+
+  prove writer_count(writers[..second], cell) >= 1
+  prove writer_count(writers[second..], cell) >= 1
+}

@@ -97,3 +97,41 @@ proof fn row_count(position: Int, rests: [List<Int>], cell: [Int]) {
 
   if rests.last() is some(last) { row_count(position, rests[..rests.size - 1], cell) }
 }
+
+proof fn size_of_whole(axes: [Pattern], shape: [Natural]) {
+  require is_whole(axes, shape)
+  claim cells(axes).size == array_size(shape)
+
+  if axes.size > 0 {
+    size_of_whole(axes[1..], shape[1..])
+    prove axes[0].positions().size == shape[0]
+    rows_size(axes[0].positions(), cells(axes[1..]))
+  }
+}
+
+proof fn rows_size(positions: [Int], rests: [List<Int>]) {
+  claim positions.flat_map(position => rests.map(rest => [position] + rest)).size
+    == positions.size * rests.size
+
+  if positions.size > 0 { rows_size(positions[..positions.size - 1], rests) }
+}
+
+pub proof fn shared_with_whole(array: [Pattern], axes: [Pattern], shape: [Natural]) {
+  require is_whole(array, shape), fits(axes, shape)
+  claim shared(array, axes) == cells(axes).size
+
+  if axes.size > 0 {
+    shared_with_whole(array[1..], axes[1..], shape[1..])
+    shared_by_axes(array, axes)
+    rows_size(axes[0].positions(), cells(axes[1..]))
+    positions_in_whole(array[0], axes[0], shape[0])
+  }
+}
+
+proof fn positions_in_whole(axis: Pattern, pattern: Pattern, limit: Int) {
+  require limit >= 0, every position in 0..limit { axis.has(position) }
+  claim range_list(0, limit).filter(each => axis.has(each)).count(each => pattern.has(each))
+    == range_list(0, min(limit, pattern.end)).filter(each => pattern.has(each)).size
+
+  if limit > 0 { positions_in_whole(axis, pattern, limit - 1) }
+}
