@@ -1,4 +1,7 @@
 // Reads a plan, which gives the array's shape and each worker's selection.
+part proofs/plan
+
+import ./listing
 import ./pattern { Blocks, Natural, Pattern }
 import ./selection { Selection, fits }
 
@@ -78,7 +81,7 @@ fn Parser.read_worker(edit self, role: Role, words: [Str]) {
 }
 
 fn parse_selection(words: [Str], shape: [Natural]) -> Selection {
-  claim if succeeds { fits(result, shape) }
+  claim if succeeds { fits(result, shape) and listing.describes(words, result) }
 
   fields = parse_fields(words)
   starts = numbers_of(fields, :start, shape.size)
@@ -108,8 +111,16 @@ fn parse_selection(words: [Str], shape: [Natural]) -> Selection {
 
 // Reads words such as "start 0 4 count 2 2", in which each field is followed by its numbers.
 fn parse_fields(words: [Str]) -> Map<Field, List<Natural>> {
+  claim if succeeds { are_fields_of(result, words, words.size) }
+
   var fields = Map<Field, List<Natural>>(), current: Field? = none
-  for word in words {
+  for at, word in words {
+    invariant are_fields_of(fields, words, at)
+    invariant if current is some(field) {
+      fields.get(field) is some(numbers)
+        and listing.place_of(words, field.name) + 1 + numbers.size == at
+    }
+
     if Field.from_name(word) is some(field) {
       if fields.has(field) { fail BadLine { message: "{field.name} is given twice" } }
       fields[field] = []
@@ -138,6 +149,9 @@ fn numbers_of(fields: Map<Field, List<Natural>>, field: Field, axes: Size) -> Li
 
 // Single underscores may separate the digits, as in 1_000_000.
 fn parse_number(word: Str) -> Natural {
+  claim if succeeds { result == listing.number(word) }
+
+  proof without_underscores(word)
   is_grouped_well = word.split('_').all(group => not group.is_empty())
   if is_grouped_well and word.replace("_", "").parse_digits(10) is some(number) { return number }
   fail BadLine {
