@@ -32,9 +32,17 @@ type Field = start | spacing | block | count
 const byte_order_mark = "\u{feff}"
 
 pub fn parse(input: [u8]) -> Plan {
+  claim if succeeds { listing.spells(listing.lines_of(input), result) }
+
   var parser = Parser {}
+  spec lines = listing.lines_of(input)
   for index, line in (input.strip_prefix(byte_order_mark) else input).split('\n').list() {
+    invariant has_read(parser.plan, lines[..index])
+
+    spec before = parser.plan
     parser.read_line(line) catch e { fail BadPlan { line_number: index + 1, message: e.message } }
+    proof one_more_line(before, parser.plan, lines[..index], lines[index])
+    prove lines[..index] + [lines[index]] == lines[..index + 1]
   }
 
   take parser.plan else fail BadPlan { line_number: none, message: "the plan has no array line" }
@@ -43,6 +51,8 @@ pub fn parse(input: [u8]) -> Plan {
 type Parser { plan: Plan? = none, names: Set<(Role, Text)> = Set() }
 
 fn Parser.read_line(edit self, line: [u8]) {
+  claim if succeeds { adds_line(old @plan, @plan, listing.words_of(line)) }
+
   (content, _) = line.cut('#')
   words = (content.utf8() else fail BadLine { message: "the line isn't UTF-8" }).words().list()
   keyword = words.first() else return

@@ -30,3 +30,42 @@ proof fn without_underscores(word: [u8]) {
     prove word[..at].filter(c => c != '_') == word[..at]
   }
 }
+
+spec fn has_read(so_far: Plan?, lines: [List<List<u8>>]) -> Bool {
+  if so_far is some(plan) {
+    listing.spells(lines, plan)
+  } else {
+    every words in lines { words.size == 0 }
+  }
+}
+
+spec fn adds_worker(before: [Worker], after: [Worker], words: [List<u8>]) -> Bool {
+  after.size == before.size + 1
+    and after[..before.size] == before
+    and words.size >= 2
+    and words[1] == after[before.size].name
+    and listing.describes(words[2..], after[before.size].selection)
+}
+
+spec fn adds_line(before: Plan?, after: Plan?, words: [List<u8>]) -> Bool {
+  if words.size == 0 { return after == before }
+  plan = after else return false
+  earlier = before
+    else return words[0] == "array"
+      and listing.gives_shape(words, plan.shape)
+      and plan.writers.size == 0
+      and plan.readers.size == 0
+  plan.shape == earlier.shape
+    and if words[0] == "writer" {
+      adds_worker(earlier.writers, plan.writers, words) and plan.readers == earlier.readers
+    } else {
+      words[0] == "reader"
+        and adds_worker(earlier.readers, plan.readers, words)
+        and plan.writers == earlier.writers
+    }
+}
+
+proof fn one_more_line(before: Plan?, after: Plan?, lines: [List<List<u8>>], words: [List<u8>]) {
+  require has_read(before, lines), adds_line(before, after, words)
+  claim has_read(after, lines + [words])
+}
