@@ -53,7 +53,13 @@ type Parser { plan: Plan? = none, names: Set<(Role, Text)> = Set() }
 fn Parser.read_line(edit self, line: [u8]) {
   claim if succeeds { adds_line(old @plan, @plan, listing.words_of(line)) }
 
-  (content, _) = line.cut('#')
+  (content, comment) = line.cut('#')
+
+  // An editor may break the line there, and show a worker that we'd skip as part of the comment.
+  if comment is some(text) and text.trim_end().has('\r') {
+    fail BadLine { message: "the comment goes on after a carriage return" }
+  }
+
   words = (content.utf8() else fail BadLine { message: "the line isn't UTF-8" }).words().list()
   keyword = words.first() else return
   if keyword == "array" { return @read_array(words[1..]) }

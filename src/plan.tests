@@ -61,6 +61,20 @@ test "a mistake in a worker is named" {
     == "3: the selection reaches position 10 on axis 0, whose length is 10"
 }
 
+test "a comment can't hide a writer that an editor shows on the next line" {
+  hidden = "writer b start 0 spacing 1 block 1 count 1"
+  expect complaint_about("# the last\r{hidden}") == "3: the comment goes on after a carriage return"
+  expect complaint_about("# the last\r\r\n{hidden}") == "accepted"
+}
+
+test "each axis has to fit by itself, unless it selects nothing" {
+  idle = "array 5 5\nwriter a spacing 1 1"
+  expect complaint("{idle} start 9 0 block 1 1 count 0 1") == "accepted"
+  expect complaint("{idle} start 9 0 block 0 1 count 1 1") == "accepted"
+  expect complaint("{idle} start 0 9 block 1 1 count 0 1")
+    == "2: the selection reaches position 9 on axis 1, whose length is 5"
+}
+
 test "a damaged plan is read or refused, and never panics" (position: u16, new_byte: u8?) {
   var input = copy sample.bytes
   index = Int(position) % input.size
