@@ -71,19 +71,23 @@ pub spec fn is_written_once(plan: Plan) -> Bool {
   }
 }
 
+pub spec fn Supply.is_true(self, target: [Pattern], writers: [Worker]) -> Bool {
+  @size.value() == cells(target).size
+    and are_overlaps(@suppliers, target, writers, 0)
+    and (@coverage is :full) == is_full(target, writers)
+    and (@coverage is :contested(_)) == not suppliers_are_disjoint(target, writers)
+    and match @coverage {
+      :gaps(gaps) =>
+        gaps.count.value() == unwritten(target, writers) and gaps.are_real(target, writers)
+      :contested(some(gaps)) =>
+        gaps.count.value() <= unwritten(target, writers) and gaps.are_real(target, writers)
+      :full | :contested(none) => true
+    }
+}
+
 pub fn supply(target: [Pattern], writers: [Worker], collisions: [List<Overlap>]) -> Supply {
   proved require have_axes(writers, target.size), are_collisions(collisions, writers)
-  claim result.size.value() == cells(target).size
-  claim are_overlaps(result.suppliers, target, writers, 0)
-  claim (result.coverage is :full) == is_full(target, writers)
-  claim (result.coverage is :contested(_)) == not suppliers_are_disjoint(target, writers)
-  claim if result.coverage is :gaps(gaps) {
-    gaps.count.value() == unwritten(target, writers) and gaps.are_real(target, writers)
-  }
-
-  claim if result.coverage is :contested(some(gaps)) {
-    gaps.count.value() <= unwritten(target, writers) and gaps.are_real(target, writers)
-  }
+  claim result.is_true(target, writers)
 
   // Nobody is told that all is well while a cell has no writer, or two.
   claim if result.coverage is :full {

@@ -6,6 +6,7 @@ must only panic explicitly
 import cli
 import io
 import system
+import ./coverage
 import ./plan
 import ./report
 
@@ -36,6 +37,22 @@ fn complain(exit: Exit, message: Str) -> u8 {
 }
 
 fn main() -> u8 {
+  // A job that waits for exit code 0 never starts on a plan with a collision or a gap.
+  claim if result == 0 {
+    after cli.read<Options>(_, _, _, _, _) returned _ {
+      any plan.parse(_) returned parsed { coverage.is_written_once(parsed) }
+    }
+  }
+
+  claim if result == 1 {
+    after cli.read<Options>(_, _, _, _, _) returned _ {
+      any plan.parse(_) returned parsed { not coverage.is_written_once(parsed) }
+    }
+  }
+
+  claim cli.read<Options> called
+  claim before plan.parse(input) { last io.Reader.read_all returned text and text == input }
+
   options = cli.read<Options>("slices") catch e { return cli.report(e) }
   input = io.reader_or_stdin(options.plan?.path()).read_all() catch e {
     return complain(:bad_input, "{e}")

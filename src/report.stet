@@ -11,6 +11,14 @@ import ./selection
 pub fn write(plan: Plan, add: fn([u8]) fails io.Error) -> Bool {
   claim if succeeds { result == coverage.is_covered(plan) }
   claim if succeeds { result == coverage.is_written_once(plan) }
+  claim if succeeds {
+    write_collisions called and write_reader.calls.size == plan.readers.size
+  }
+
+  claim before write_collisions(writers, _, _) { writers == plan.writers }
+  claim before write_reader(reader, _, writers, _) {
+    writers == plan.writers and plan.readers.get(write_reader.calls.size) == reader
+  }
 
   collisions = overlap.collisions(plan.writers)
   whole = selection.whole(plan.shape)
@@ -20,7 +28,7 @@ pub fn write(plan: Plan, add: fn([u8]) fails io.Error) -> Bool {
   write_collisions(plan.writers, collisions, add)
   for reader in plan.readers {
     supply = coverage.supply(reader.selection, plan.writers, collisions)
-    write_reader(reader.name, supply, plan.writers, add)
+    write_reader(reader, supply, plan.writers, add)
   }
 
   add("\nCoverage: {verdict(array.coverage)}\n")
@@ -35,7 +43,7 @@ fn write_summary(plan: Plan, size: Nat, add: fn([u8]) fails io.Error) {
 }
 
 fn write_collisions(writers: [Worker], collisions: Collisions, add: fn([u8]) fails io.Error) {
-  proved require collisions.size == writers.size
+  proved require overlap.are_collisions(collisions, writers)
   proved require every found in collisions {
     every each in found { each.writer < writers.size }
   }
@@ -50,10 +58,11 @@ fn write_collisions(writers: [Worker], collisions: Collisions, add: fn([u8]) fai
   }
 }
 
-fn write_reader(name: Str, supply: Supply, writers: [Worker], add: fn([u8]) fails io.Error) {
+fn write_reader(reader: Worker, supply: Supply, writers: [Worker], add: fn([u8]) fails io.Error) {
+  proved require supply.is_true(reader.selection, writers)
   proved require every each in supply.suppliers { each.writer < writers.size }
 
-  add("\nReader {name}: {cells(supply.size)}\n")
+  add("\nReader {reader.name}: {cells(supply.size)}\n")
   for each in supply.suppliers {
     add("  {writers[each.writer].name} supplies {cells(each.count)}, first at {each.cell}\n")
   }
