@@ -12,6 +12,7 @@ pub spec fn Cycle.shared(self, other: Cycle, from: Int, to: Int) -> Int {
 // one such period, and what's left over.
 pub fn Cycle.count_shared(self, other: Cycle, from: Int, to: Int) -> Int {
   require max(@start, other.start) <= from <= to
+  decreases Int(@spacing < other.spacing)
   claim result == @shared(other, from, to)
 
   // The cycle with the wider spacing has fewer blocks in the range.

@@ -88,6 +88,7 @@ pub spec fn Supply.is_true(self, target: [Pattern], writers: [Worker]) -> Bool {
 pub fn supply(target: [Pattern], writers: [Worker], collisions: [List<Overlap>]) -> Supply {
   proved require have_axes(writers, target.size), are_collisions(collisions, writers)
   claim result.is_true(target, writers)
+  claim terminates
 
   // Nobody is told that all is well while a cell has no writer, or two.
   claim if result.coverage is :full {

@@ -57,6 +57,7 @@ pub spec fn are_collisions(found: [List<Overlap>], writers: [Worker]) -> Bool {
 pub fn collisions(writers: [Worker]) -> Collisions {
   proved require every writer in writers { have_axes(writers, writer.selection.size) }
   claim are_collisions(result, writers)
+  claim terminates
 
   // Whichever cell two writers both select, their pair is listed.
   claim every second in 0..writers.size {

@@ -33,6 +33,7 @@ const byte_order_mark = "\u{feff}"
 
 pub fn parse(input: [u8]) -> Plan {
   claim if succeeds { listing.spells(listing.lines_of(input), result) }
+  claim terminates
 
   var parser = Parser {}
   spec lines = listing.lines_of(input)

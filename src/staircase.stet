@@ -37,6 +37,7 @@ pub spec fn Sums.are_of(self, stairs: Staircase, terms: Int) -> Bool {
 // which has closed forms, and the remainders make a shallow staircase on top of it.
 pub fn Staircase.sums(self, terms: Int) -> Sums {
   require terms >= 0
+  decreases (@divisor, 1)
   claim result.are_of(self, terms)
 
   shallow = Staircase { slope: @slope % @divisor, offset: @offset % @divisor, divisor: @divisor }
@@ -62,6 +63,7 @@ pub fn Staircase.sums(self, terms: Int) -> Sums {
 // another staircase, in which the slope and the divisor have changed places.
 fn Staircase.shallow_sums(self, terms: Int) -> Sums {
   require terms >= 0, @slope < @divisor, @offset < @divisor
+  decreases (@divisor, 0)
   claim result.are_of(self, terms)
 
   rows = if terms == 0 { 0 } else { Int((i128(@slope) * (terms - 1) + @offset) / @divisor) }

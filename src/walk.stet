@@ -15,6 +15,7 @@ pub spec fn Walk.lands(self, steps: Int) -> Bool {
 // Returns the fewest steps after which the walk is on the arc, or none if it never is. The circle
 // shrinks as in Euclid's algorithm, so the recursion is under 100 calls deep.
 pub fn Walk.first_landing(self) -> Int? {
+  decreases @circle
   claim if result is some(first) { @lands(first) and first < @circle }
   claim every steps: Int {
     if @lands(steps) { result is some(first) and first <= steps }
