@@ -2,6 +2,7 @@
 part counting, proofs/cycle, proofs/counting
 
 import big { Integer }
+import cost
 import ./remainders { adds_multiple, divides_as, scales }
 import ./staircase { Staircase }
 import ./walk { Walk }
@@ -20,6 +21,8 @@ pub fn Cycle.first_shared(self, other: Cycle) -> i128? {
     if @has(position) and other.has(position) { result is some(first) and first <= position }
   }
 
+  claim cost.steps() <= 130
+
   // Only part of the first block may come after the other cycle's start, so it's tried by itself.
   from = max(@start, other.start)
   block_start = @block_start(from)
@@ -28,6 +31,8 @@ pub fn Cycle.first_shared(self, other: Cycle) -> i128? {
 
   whole_start = block_start + @spacing
   walk = @walk_over(other, whole_start)
+  proof remainders.at_most_63_digits(walk.circle)
+  proof remainders.at_most_63_digits(walk.stride)
   found = walk.first_landing()
   prove every position: Int {
     if @has(position) and other.has(position) {

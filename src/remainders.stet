@@ -15,3 +15,38 @@ pub proof fn scales(smaller: Int, larger: Int, factor: Int) {
   require smaller <= larger, 0 <= factor
   claim smaller * factor <= larger * factor
 }
+
+// The number of binary digits. Each step of Euclid's algorithm takes at least one from its pair.
+pub spec fn digits(number: Int) -> Int {
+  claim result >= 0
+
+  if number <= 0 { 0 } else { 1 + digits(number / 2) }
+}
+
+proof fn digits_grow(smaller: Int, larger: Int) {
+  require smaller <= larger
+  claim digits(smaller) <= digits(larger)
+
+  if smaller > 0 { digits_grow(smaller / 2, larger / 2) }
+}
+
+pub proof fn remainder_is_shorter(number: Int, divisor: Int) {
+  require 0 < divisor <= number
+  claim digits(number % divisor) < digits(number)
+
+  digits_grow(number % divisor, number / 2)
+}
+
+pub proof fn at_most_63_digits(number: Int) {
+  require number <= Int.max_value()
+  claim digits(number) <= 63
+
+  digits_below(number, 63)
+}
+
+proof fn digits_below(number: Int, count: Int) {
+  require 0 <= count <= 63, number < 1 << count
+  claim digits(number) <= count
+
+  if number > 0 { digits_below(number / 2, count - 1) }
+}

@@ -2,6 +2,7 @@
 part proofs/selection
 
 import big { Nat }
+import cost
 import ./pattern { Natural, Pattern }
 
 pub type Selection = List<Pattern>
@@ -81,6 +82,9 @@ pub fn first_shared(a: [Pattern], b: [Pattern]) -> Cell? {
   require a.size == b.size
   claim (result is not none) == meet(a, b)
   claim if result is some(cell) { is_first_shared(a, b, cell) }
+
+  // The work depends on the number of axes, and not on their lengths or the numbers of blocks.
+  claim cost.steps() <= 150 * a.size
 
   var cell = Cell()
   for axis in 0..a.size {

@@ -1,7 +1,8 @@
 // Finds when a walk around a circle first lands on an arc, without taking its steps.
 part proofs/walk
 
-import ./remainders { adds_multiple, divides_as, scales }
+import cost
+import ./remainders { adds_multiple, digits, divides_as, scales }
 
 // The circle has `circle` positions. The walk begins at `start`, and its target is the positions
 // below `arc`.
@@ -21,10 +22,13 @@ pub fn Walk.first_landing(self) -> Int? {
     if @lands(steps) { result is some(first) and first <= steps }
   }
 
+  claim cost.steps() <= digits(@circle) + digits(@stride)
+
   if @start < @arc { return 0 }
   if @stride == 0 { return none }
 
   laps = @laps()
+  proof remainders.remainder_is_shorter(@circle, @stride)
   found = laps.first_landing()
   prove every steps: Int {
     if @lands(steps) {
