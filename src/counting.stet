@@ -15,6 +15,10 @@ pub fn Cycle.count_shared(self, other: Cycle, from: Int, to: Int) -> Int {
   decreases Int(@spacing < other.spacing)
   claim result == @shared(other, from, to)
 
+  // However many blocks there are, few are visited, and Euclid's algorithm takes few rounds.
+  claim Cycle.count_below.calls.size <= 1000
+  claim if succeeds { staircase.sum_of_squares.calls.size <= 1024 }
+
   // The cycle with the wider spacing has fewer blocks in the range.
   if @spacing < other.spacing { return other.count_shared(self, from, to) }
 
@@ -100,7 +104,10 @@ fn Cycle.total_below(self, from: Int, stride: Int, terms: Int) -> i128 {
 fn doubled_areas(stairs: Staircase, terms: Int) -> Integer {
   require terms >= 0, stairs.offset <= u64.max_value()
   claim result.value() == area_total(stairs, terms)
+  claim if succeeds { staircase.sum_of_squares.calls.size <= 127 }
 
+  proof remainders.at_most_63_digits(stairs.divisor)
+  proof remainders.at_most_63_digits(stairs.slope % stairs.divisor)
   sums = stairs.sums(terms)
   proof areas_from_sums(stairs, terms)
   sums.plain.mul(Integer.from_i128(2 * stairs.offset))

@@ -2,7 +2,7 @@
 part proofs/staircase
 
 import big { Integer }
-import ./remainders { adds_multiple, divides_as, scales }
+import ./remainders { adds_multiple, digits, divides_as, scales }
 
 // Term `i` has the height `(slope * i + offset) / divisor`, rounded down.
 pub data Staircase { slope: Int, offset: i128, divisor: Int }
@@ -38,6 +38,12 @@ pub spec fn Sums.are_of(self, stairs: Staircase, terms: Int) -> Bool {
 pub fn Staircase.sums(self, terms: Int) -> Sums {
   require terms >= 0
   decreases (@divisor, 1)
+
+  // Each round calls `sum_of_squares` once, so this limits the number of rounds.
+  claim if succeeds {
+    sum_of_squares.calls.size <= 1 + digits(@divisor) + digits(@slope % @divisor)
+  }
+
   claim result.are_of(self, terms)
 
   shallow = Staircase { slope: @slope % @divisor, offset: @offset % @divisor, divisor: @divisor }
@@ -64,6 +70,10 @@ pub fn Staircase.sums(self, terms: Int) -> Sums {
 fn Staircase.shallow_sums(self, terms: Int) -> Sums {
   require terms >= 0, @slope < @divisor, @offset < @divisor
   decreases (@divisor, 0)
+  claim if succeeds {
+    sum_of_squares.calls.size <= digits(@divisor) + digits(@slope)
+  }
+
   claim result.are_of(self, terms)
 
   rows = if terms == 0 { 0 } else { Int((i128(@slope) * (terms - 1) + @offset) / @divisor) }
@@ -75,6 +85,7 @@ fn Staircase.shallow_sums(self, terms: Int) -> Sums {
 
   // Its term `j` is the last `i` at which this staircase's height is at most `j`.
   turned = Staircase { slope: @divisor, offset: @divisor - @offset - 1, divisor: @slope }
+  proof remainders.remainder_is_shorter(@divisor, @slope)
   missing = turned.sums(rows)
   proof by_rows(self, turned, terms, rows)
 
