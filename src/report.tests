@@ -1,7 +1,7 @@
 // Compares whole reports with those of a model that lists every cell.
 import random { Rng }
+import ./plan_text { Axis, plan_text }
 
-data Axis { start: Int, spacing: Int, block: Int, count: Int }
 type Cells = Set<List<Int>>
 
 fn positions(axis: Axis) -> List<Int> {
@@ -105,14 +105,6 @@ fn is_partition(array: Cells, writers: [Cells]) -> Bool {
   array.all(cell => writers.count(writer => writer.has(cell)) == 1)
 }
 
-fn plan_line(worker: Str, axes: [Axis]) -> Text {
-  starts = axes.map(axis => "{axis.start}").join(" ")
-  spacings = axes.map(axis => "{axis.spacing}").join(" ")
-  blocks = axes.map(axis => "{axis.block}").join(" ")
-  counts = axes.map(axis => "{axis.count}").join(" ")
-  "{worker} start {starts} spacing {spacings} block {blocks} count {counts}\n"
-}
-
 fn random_axis(edit rng: Rng, length: Int) -> Axis {
   loop {
     axis = Axis {
@@ -158,9 +150,7 @@ test "the report is that of a model that lists every cell" (seed: u64) {
   rng.shuffle(edit writers)
   readers = List.filled_by(rng.below(3), _ => shape.map(length => random_axis(edit rng, length)))
 
-  var input = "array {shape.map(length => "{length}").join(" ")}\n"
-  for at, axes in writers { input += plan_line("writer w{at}", axes) }
-  for at, axes in readers { input += plan_line("reader r{at}", axes) }
+  input = plan_text(edit rng, shape, writers, readers)
   var output = List<u8>()
   is_covered = write(plan.parse(input), piece => output.extend(piece))
 
