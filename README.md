@@ -39,7 +39,7 @@ Change 199 to 200, and the coverage is full. Take gamma out, and the last line i
     Coverage: not full. No writer for 4,096,000,000,000,000 cells, such as [200, 0].
 
 The exit code is 0 for full coverage, 1 for a collision or a gap, 2 if the plan can't be read, and 3
-if the report can't be written.
+if the report can't be written. A closed pipe, as after `| head`, ends it with 141.
 
 ## Plans
 

@@ -2,6 +2,9 @@
 # Runs the built program, $PROGRAM, on arrays that are far too large to list.
 set -eu
 
+# Each run takes under a second. One that visits cells or blocks is stopped, and fails the test.
+ulimit -t 20
+
 # Checks a plan, saves the report in the file out, and tests the exit code.
 expect_exit() {
   code=0
@@ -11,6 +14,12 @@ expect_exit() {
 
 expect_line() {
   grep -qxF -- "$1" out || { echo "expected '$1', but the report ends:"; tail out; exit 1; }
+}
+
+# Compares all that the report says about a reader with standard input.
+expect_reader() {
+  sed -n "/^Reader $1:/,/^\$/p" out | grep . > section
+  diff - section || { echo "the report on reader $1 is wrong"; exit 1; }
 }
 
 # A 64 by 64 grid of writers takes blocks of 1,000 by 1,000 cells in turn, 10^12 times on each axis.
@@ -36,6 +45,62 @@ echo "writer extra start 63999999999999999 0 spacing 1 1 block 1 1 count 1 1" >>
 expect_exit 1 extra
 expect_line "  w63_0 and extra share 1 cell, first at [63999999999999999, 0]"
 
+# One reader takes every cell, as blocks of one. The other takes both sides of the seam between the
+# first two rows of writers. Its spacing on the second axis is 1 more than theirs, so it drifts
+# through their 64 columns, and spends 1,000 of every 64,000 steps in each.
+cat > readers <<'PLAN'
+reader all  start 0 0   spacing 1 1         block 1 1 count 64000000000000000 64000000000000000
+reader seam start 999 0 spacing 64000 64001 block 2 1 count 1000000000000 640000000000
+PLAN
+
+all_suppliers() {
+  echo "Reader all: 4,096,000,000,000,000,000,000,000,000,000,000 cells"
+  for row in $(seq 0 63); do
+    for column in $(seq 0 63); do
+      echo "  w${row}_$column supplies 1,000,000,000,000,000,000,000,000,000,000 cells,\
+ first at [$((row * 1000)), $((column * 1000))]"
+    done
+  done
+}
+
+seam_suppliers() {
+  echo "Reader seam: 1,280,000,000,000,000,000,000,000 cells"
+  for row in 0 1; do
+    for column in $(seq 0 63); do
+      echo "  w${row}_$column supplies 10,000,000,000,000,000,000,000 cells,\
+ first at [$((999 + row)), $((column * 1000 * 64001))]"
+    done
+  done
+}
+
+cat grid readers > supplied
+expect_exit 0 supplied
+all_suppliers | expect_reader all
+seam_suppliers | expect_reader seam
+
+grep -v "w1_7 " supplied > starved
+expect_exit 1 starved
+{
+  all_suppliers | grep -v "w1_7 "
+  echo "  No writer for 1,000,000,000,000,000,000,000,000,000,000 cells, such as [1000, 7000]."
+} | expect_reader all
+{
+  seam_suppliers | grep -v "w1_7 "
+  echo "  No writer for 10,000,000,000,000,000,000,000 cells, such as [1000, 448007000]."
+} | expect_reader seam
+
+# A second writer for the seam's very last cell takes one from the number that's surely unwritten.
+cp starved contested
+echo "writer extra start 63999999999937000 40960639999935999 spacing 1 1 block 1 1 count 1 1" \
+  >> contested
+expect_exit 1 contested
+{
+  seam_suppliers | grep -v "w1_7 "
+  echo "  extra supplies 1 cell, first at [63999999999937000, 40960639999935999]"
+  echo "  Some of these writers collide, so their counts may overlap and hide gaps."
+  echo "  No writer for at least 9,999,999,999,999,999,999,999 cells, such as [1000, 448007000]."
+} | expect_reader seam
+
 # The longest axis, with the spacings that are slowest for Euclid's algorithm. They're coprime, so
 # over their product the two patterns share 1,000,000,000 x 1,000,000,000 cells.
 cat > longest <<'PLAN'
@@ -46,9 +111,37 @@ PLAN
 expect_exit 1 longest
 expect_line "  a and b share 1,000,000,000,000,000,000 cells, first at [0]"
 
+# The same two patterns as a writer and a reader. The reader's second block misses the writer's.
+sed 's/writer b/reader b/' longest > longest_read
+expect_exit 1 longest_read
+expect_reader b <<'REPORT'
+Reader b: 2,971,215,073,000,000,000 cells
+  a supplies 1,000,000,000,000,000,000 cells, first at [0]
+  No writer for 1,971,215,073,000,000,000 cells, such as [1836311903].
+REPORT
+
+# A reader's only gap is the last of its 2^62 blocks, so the search has to cross the whole axis.
+cat > last_block <<'PLAN'
+array 9223372036854775807
+writer a start 0 spacing 4 block 1 count 2305843009213693952
+writer b start 1 spacing 4 block 2 count 2305843009213693951
+reader r start 0 spacing 2 block 1 count 4611686018427387904
+PLAN
+expect_exit 1 last_block
+expect_reader r <<'REPORT'
+Reader r: 4,611,686,018,427,387,904 cells
+  a supplies 2,305,843,009,213,693,952 cells, first at [0]
+  b supplies 2,305,843,009,213,693,951 cells, first at [2]
+  No writer for 1 cell, such as [9223372036854775806].
+REPORT
+
 # A report that can't be written mustn't pass for a verdict.
 if [ -w /dev/full ]; then
   code=0
   "$PROGRAM" longest > /dev/full 2> err || code=$?
   [ "$code" = 3 ] || { echo "lost output: expected exit code 3, but got $code"; exit 1; }
 fi
+
+# Nor may one that's cut off by a closed pipe. This one is too long for the pipe to hold.
+{ code=0; "$PROGRAM" supplied || code=$?; echo "$code" > code; } | head -n 1 > out
+[ "$(cat code)" = 141 ] || { echo "closed pipe: expected exit code 141, but got $(cat code)"; exit 1; }
