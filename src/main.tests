@@ -53,6 +53,35 @@ test "disjoint writers that leave gaps" with scenarios {
     """)
 }
 
+test "an array with no cells is fully covered" with scenarios {
+  expect_report("array 7 0\nwriter idle  start 0 5  spacing 1 1  block 7 0  count 1 1", 0, """
+    Array: 7 x 0 (0 cells)
+    Workers: 1 writer, 0 readers
+
+    Collisions: none
+
+    Coverage: full. Every cell has exactly one writer.
+    """)
+}
+
+test "a reader is warned of writers that collide outside its selection" with scenarios {
+  plan = "array 9\n{off_by_one}\nreader ends  start 0  spacing 8  block 1  count 2"
+  expect_report(plan, 1, """
+    Array: 9 (9 cells)
+    Workers: 2 writers, 1 reader
+
+    Collisions: 1
+      low and high share 1 cell, first at [4]
+
+    Reader ends: 2 cells
+      low supplies 1 cell, first at [0]
+      high supplies 1 cell, first at [8]
+      Some of these writers collide, so their counts may overlap and hide gaps.
+
+    Coverage: not full. Writers collide, which may hide gaps.
+    """)
+}
+
 const off_by_one = """
   writer low   start 0  spacing 1  block 5  count 1
   writer high  start 4  spacing 1  block 5  count 1
@@ -139,6 +168,14 @@ test "a plan is read from a file or from standard input" with scenarios {
   with_tool(() => {
     expect run_command("halves") == run_command("", input: halves)
     expect run_command("halves") == run_command("-", input: halves)
+  })
+}
+
+test "a wrong command line exits with 2, and gives no verdict" with scenarios {
+  arguments = each("--bad", "halves halves")
+  with_tool(() => {
+    outcome = run_command(arguments, input: halves)
+    expect outcome.exit_code == 2 and outcome.stdout == ""
   })
 }
 

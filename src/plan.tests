@@ -49,6 +49,10 @@ fn complaint_about(worker: Str) -> Text {
 test "a mistake in a worker is named" {
   expect complaint_about("reader") == "3: the reader needs a name"
   expect complaint_about("writer a") == `3: there's already a writer named "a"`
+  expect complaint_about("reader a start 0 spacing 1 block 1 count 1\nreader a")
+    == `4: there's already a reader named "a"`
+  expect complaint_about("reader b start 10 spacing 1 block 1 count 1")
+    == "3: the selection reaches position 10 on axis 0, whose length is 10"
   expect complaint_about("writer \u{1b}[2J") == "3: the name has a control character"
   expect complaint_about("writer b 0")
     == `3: expected start, spacing, block or count, but found "0"`
