@@ -38,12 +38,12 @@ pub fn parse(input: [u8]) -> Plan {
   var parser = Parser {}
   spec lines = listing.lines_of(input)
   for index, line in (input.strip_prefix(byte_order_mark) else input).split('\n').list() {
+    // So far, the plan has just what the earlier lines say.
     invariant has_read(parser.plan, lines[..index])
 
     spec before = parser.plan
     parser.read_line(line) catch e { fail BadPlan { line_number: index + 1, message: e.message } }
     proof one_more_line(before, parser.plan, lines[..index], lines[index])
-    prove lines[..index] + [lines[index]] == lines[..index + 1]
   }
 
   take parser.plan else fail BadPlan { line_number: none, message: "the plan has no array line" }

@@ -40,13 +40,4 @@ pub proof fn remainder_is_shorter(number: Int, divisor: Int) {
 pub proof fn at_most_63_digits(number: Int) {
   require number <= Int.max_value()
   claim digits(number) <= 63
-
-  digits_below(number, 63)
-}
-
-proof fn digits_below(number: Int, count: Int) {
-  require 0 <= count <= 63, number < 1 << count
-  claim digits(number) <= count
-
-  if number > 0 { digits_below(number / 2, count - 1) }
 }

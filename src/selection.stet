@@ -90,11 +90,6 @@ pub fn first_shared(a: [Pattern], b: [Pattern]) -> Cell? {
   for axis in 0..a.size {
     // The coordinates that have been chosen so far suit both selections.
     invariant selects(a[..axis], cell) and selects(b[..axis], cell)
-    invariant every earlier in 0..axis {
-      every position: Int {
-        if a[earlier].has(position) and b[earlier].has(position) { cell[earlier] <= position }
-      }
-    }
 
     position = a[axis].first_shared(b[axis]) else {
       proof apart_on_one_axis(a, b, axis)

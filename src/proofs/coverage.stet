@@ -146,7 +146,6 @@ pub proof fn full_array(plan: Plan, array: [Pattern]) {
 
   writers = plan.writers
   all_are_suppliers(array, writers, plan.shape)
-  prove every cell: Cell { selects(array, cell) == is_inside(plan.shape, cell) }
   prove every cell: Cell {
     if not is_inside(plan.shape, cell) { writer_count(writers, cell) == 0 }
   }
@@ -158,8 +157,6 @@ pub proof fn full_array(plan: Plan, array: [Pattern]) {
     prove every cell in cells(array) { writer_count(writers, cell) == 1 } by {
       written_once(plan, cell)
     }
-
-    prove unwritten(array, writers) == 0
   }
 }
 
@@ -213,16 +210,6 @@ proof fn written_once_is_disjoint(plan: Plan) {
     if meet(writers[first].selection, writers[second].selection) {
       cell = shared_cell(writers[first].selection, writers[second].selection)
       written_once(plan, cell)
-      two_writers(writers, first, second, cell)
     }
   }
-}
-
-proof fn two_writers(writers: [Worker], first: Int, second: Int, cell: [Int]) {
-  require 0 <= first < second < writers.size
-  require selects(writers[first].selection, cell), selects(writers[second].selection, cell)
-  claim writer_count(writers, cell) >= 2
-
-  prove writer_count(writers[..second], cell) >= 1
-  prove writer_count(writers[second..], cell) >= 1
 }

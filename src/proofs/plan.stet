@@ -26,7 +26,6 @@ proof fn without_underscores(word: [u8]) {
 
   if word.find_bytes("_") is some(at) {
     without_underscores(word[at + 1..])
-    prove word == word[..at] + ['_'] + word[at + 1..]
     prove word[..at].filter(c => c != '_') == word[..at]
   }
 }

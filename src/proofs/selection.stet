@@ -84,18 +84,7 @@ proof fn rows_count(positions: [Int], rests: [List<Int>], cell: [Int]) {
       .count(each => each == cell)
     == positions.count(each => each == cell[0]) * rests.count(each => each == cell[1..])
 
-  if positions.last() is some(last) {
-    rows_count(positions[..positions.size - 1], rests, cell)
-    row_count(last, rests, cell)
-  }
-}
-
-proof fn row_count(position: Int, rests: [List<Int>], cell: [Int]) {
-  require cell.size > 0
-  claim rests.map(rest => [position] + rest).count(each => each == cell)
-    == if position == cell[0] { rests.count(each => each == cell[1..]) } else { 0 }
-
-  if rests.last() is some(last) { row_count(position, rests[..rests.size - 1], cell) }
+  if positions.last() is some(last) { rows_count(positions[..positions.size - 1], rests, cell) }
 }
 
 proof fn size_of_whole(axes: [Pattern], shape: [Natural]) {
