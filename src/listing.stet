@@ -3,31 +3,30 @@
 import ./pattern { Blocks, Natural, Pattern }
 import ./plan { Plan, Worker }
 
-// The number that a word spells, without its underscores.
-pub spec fn number(word: [u8]) -> Natural { word.filter(c => c != '_').parse_digits(10) else 0 }
+// The number that a word spells without its underscores, if any.
+pub spec fn number(word: [u8]) -> Natural? { word.filter(c => c != '_').parse_digits(10) }
 
 pub spec fn place_of(words: [List<u8>], field: [u8]) -> Int { words.find(field) else words.size }
 
 // A field's name is followed by its number for each axis.
-pub spec fn listed(words: [List<u8>], field: [u8], axis: Int) -> Natural {
-  number(words.get(place_of(words, field) + 1 + axis) else [])
+pub spec fn listed(words: [List<u8>], field: [u8], axis: Int) -> Natural? {
+  number(try words.get(place_of(words, field) + 1 + axis))
 }
 
-pub spec fn blocks_on(words: [List<u8>], axis: Int) -> Blocks {
+pub spec fn blocks_on(words: [List<u8>], axis: Int) -> Blocks? {
   Blocks {
-    start: listed(words, "start", axis),
-    spacing: listed(words, "spacing", axis),
-    block: listed(words, "block", axis),
-    count: listed(words, "count", axis),
+    start: try listed(words, "start", axis),
+    spacing: try listed(words, "spacing", axis),
+    block: try listed(words, "block", axis),
+    count: try listed(words, "count", axis),
   }
 }
 
 // `words` are those after a worker's name. They have the four fields, and nothing else.
 pub spec fn describes(words: [List<u8>], axes: [Pattern]) -> Bool {
   words.size == 4 * (1 + axes.size) and every axis, pattern in axes {
-    every position: Int {
-      pattern.has(position) == blocks_on(words, axis).selects(position)
-    }
+    blocks_on(words, axis) is some(blocks)
+      and every position: Int { pattern.has(position) == blocks.selects(position) }
   }
 }
 
