@@ -4,6 +4,7 @@ part proofs/gap
 import big { Nat }
 import ./pattern { Pattern }
 import ./plan { Worker, have_axes }
+import ./remainders { digits, digits_grow }
 import ./selection { Cell, Selection, cells, meet, selects, shared }
 
 // Chooses one coordinate at a time, always keeping to a part of the target that's still short. If
@@ -79,17 +80,26 @@ fn layers_of(target: [Pattern], candidates: [Selection], axis: Size) -> List<Lay
 fn short_position(along: Pattern, cross_section: Nat, layers: [Layer]) -> Int {
   proved require is_short(along, cross_section.value(), layers, along.end)
   claim along.has(result) and supplied_at(layers, result) < cross_section.value()
+  claim if succeeds { falls_short.calls.size <= 126 }
 
+  proof remainders.at_most_63_digits(along.end - 1)
   var low = 0, high: Int = along.end
   while high - low > 1 {
     invariant not is_short(along, cross_section.value(), layers, low)
     invariant is_short(along, cross_section.value(), layers, high)
 
+    // Each try halves the range or doubles its start.
+    invariant falls_short.calls.size + digits(high - low - 1) <= 63 + digits(low)
+
     // Short ranges are the quickest to count, so the range at most doubles until it has a gap.
     middle = low + min((high - low) / 2, low + 1)
+    proof digits_grow(low, middle)
+    proof digits_grow(middle - low - 1, (high - low - 1) / 2)
+    proof digits_grow(high - middle - 1, high - low - 1)
     if falls_short(along, cross_section, layers, middle) { high = middle } else { low = middle }
   }
 
+  proof remainders.at_most_63_digits(low)
   proof one_more_position(along, layers, low)
   low
 }

@@ -1,4 +1,4 @@
-// Lemmas about division, which the other modules' proofs share.
+// Lemmas about division and halving, which the other modules' proofs share.
 
 pub proof fn divides_as(number: Int, divisor: Int, quotient: Int, remainder: Int) {
   require 0 <= remainder < divisor, 0 <= number, number == quotient * divisor + remainder
@@ -23,7 +23,7 @@ pub spec fn digits(number: Int) -> Int {
   if number <= 0 { 0 } else { 1 + digits(number / 2) }
 }
 
-proof fn digits_grow(smaller: Int, larger: Int) {
+pub proof fn digits_grow(smaller: Int, larger: Int) {
   require smaller <= larger
   claim digits(smaller) <= digits(larger)
 
