@@ -10,6 +10,9 @@ import ./walk { Walk }
 // The first block begins at `start`, and another begins every `spacing` positions.
 pub data Cycle { start: Int, spacing: Int, block: Int } where start >= 0 and 1 <= block <= spacing
 
+// No search goes past this, which is above the product of two spacings and leaves room to add more.
+const furthest: i128 = 3 << 125
+
 pub spec fn Cycle.has(self, position: Int) -> Bool {
   position >= @start and (position - @start) % @spacing < @block
 }
@@ -59,7 +62,7 @@ fn Cycle.block_start(self, position: i128) -> i128 {
 
 // Returns the cycle's first position at or after `from`.
 fn Cycle.next(self, from: i128) -> i128 {
-  require from >= @start
+  require @start <= from <= furthest
   claim @is_next(from, result)
 
   block_start = @block_start(from)
@@ -70,7 +73,7 @@ fn Cycle.next(self, from: i128) -> i128 {
 // block meets `other`. That's when the block's last position is in a block of the other cycle, or
 // less than its own length past one.
 fn Cycle.walk_over(self, other: Cycle, block_start: i128) -> Walk {
-  require block_start >= other.start
+  require other.start <= block_start <= furthest
   claim is_walk_over(result, self, other, block_start)
 
   Walk {
