@@ -58,23 +58,50 @@ disjoint writers took 0.2 seconds, and 65,536 took 41. A pair that shares cells 
 
 ## What's proved
 
-- A worker's pattern on an axis has just the positions that its four numbers describe, and is refused
-  just when one of them is off the axis.
+These cover the way from a plan's text to the findings and the exit code. They stop before the findings
+are put into words, and they take the claims of Stet's own libraries as given.
+
+Reading a plan:
+- An accepted plan has the array's lengths, and a worker for each `writer` or `reader` line, with its
+  name and in order. No line is skipped, unless it's blank or a comment.
+- Each worker selects just the cells that its line's numbers describe, and they're all in the array.
+
+The findings:
 - Every pair of writers with a cell in common is found, and no other pair. Each comes with a cell
   that both select.
 - A reader's suppliers are just the writers that share a cell with it.
 - The cell that's found for "first at" is the lowest of the shared cells, on every axis.
-- The counts of selected, shared and unwritten cells equal those that listing the cells would give. A
-  count that's marked "at least" is never too high.
-- Every worker in an accepted plan fits inside the array.
+- The counts of selected, shared and unwritten cells equal those that listing each cell once would
+  give. A count that's marked "at least" is never too high.
+- A cell that's given as unwritten is in the array, or in that reader's selection, and has no writer.
 - Coverage is full just when the writers are disjoint and their counts add up to the array's size,
   which is just when every cell has exactly one writer.
-- A cell that's given as unwritten is in the array, or in that reader's selection, and has no writer.
-- No plan makes the program's arithmetic overflow, apart from a few running totals. Those have room to
-  spare and are checked at run time, as is the depth of recursion.
+- The code that words the report is given the true collisions, and each reader in turn with its own
+  findings.
+- With a valid command line other than `--help`, exit code 0 means that every cell has exactly one
+  writer, and 1 means that this isn't so.
+
+The work, however long the axes are and however many blocks there are:
+- Reading a plan's text and working out its findings always come to an end.
+- Finding whether and where two workers meet takes at most 150 steps for each axis, where a step is
+  about one turn of a loop.
+- Counting what they share along an axis looks at no more than 1,000 block edges, and takes no more
+  than 1,024 rounds of Euclid's algorithm. The search for a gap tries at most 126 ranges on an axis.
+  What a round or a try costs is only tested.
+- No plan makes the program's arithmetic overflow, apart from the one conversion below.
+
+## What's checked at run time
+
+- That one sum of counts fits back into 128 bits, and that the recursion fits on the stack. Both have
+  room to spare, and the tests try the deepest recursion.
 
 ## What's only tested
 
-- Reading a plan's text, printing the findings with the right names, and the exit codes. Whole reports
-  for random small plans are compared with those of a model that lists every cell.
-- That the program finishes, and quickly, on arrays that are too large to list.
+- That a valid plan is accepted, however it's laid out. That bad names and misplaced underscores are
+  refused, what a refusal says, and the other exit codes.
+- The report's text, with its names, numbers and verdict. Whole reports for random plans are compared
+  with those of two models. One lists every cell, on axes up to 9 long. The other intersects
+  arithmetic progressions, on axes up to 2^63 - 1 long.
+- That the cell after "such as" is the first unwritten one, when the writers are disjoint.
+- That the whole program is quick. test/large.sh runs writers and readers on arrays that are too large
+  to list, with a limit on the time.
