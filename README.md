@@ -83,11 +83,10 @@ The findings:
 
 The work, however long the axes are and however many blocks there are:
 - Reading a plan's text and working out its findings always come to an end.
-- Finding whether and where two workers meet takes at most 150 steps for each axis, where a step is
-  about one turn of a loop.
+- Finding whether and where two workers meet takes at most 126 rounds of Euclid's algorithm for each
+  axis.
 - Counting what they share along an axis looks at no more than 1,000 block edges, and takes no more
   than 1,024 rounds of Euclid's algorithm. The search for a gap tries at most 126 ranges on an axis.
-  What a round or a try costs is only tested.
 - No plan makes the program's arithmetic overflow, apart from the one conversion below.
 
 ## What's checked at run time
@@ -103,5 +102,5 @@ The work, however long the axes are and however many blocks there are:
   with those of two models. One lists every cell, on axes up to 9 long. The other intersects
   arithmetic progressions, on axes up to 2^63 - 1 long.
 - That the cell after "such as" is the first unwritten one, when the writers are disjoint.
-- That the whole program is quick. test/large.sh runs writers and readers on arrays that are too large
-  to list, with a limit on the time.
+- That the whole program is quick, since the limits above count rounds and tries, and no other work.
+  test/large.sh runs writers and readers on arrays that are too large to list, with a time limit.

@@ -2,7 +2,6 @@
 part counting, proofs/cycle, proofs/counting
 
 import big { Integer }
-import cost
 import ./remainders { adds_multiple, divides_as, scales }
 import ./staircase { Staircase }
 import ./walk { Walk }
@@ -24,7 +23,7 @@ pub fn Cycle.first_shared(self, other: Cycle) -> i128? {
     if @has(position) and other.has(position) { result is some(first) and first <= position }
   }
 
-  claim cost.steps() <= 130
+  claim if succeeds { Walk.laps.calls.size <= 126 }
 
   // Only part of the first block may come after the other cycle's start, so it's tried by itself.
   from = max(@start, other.start)

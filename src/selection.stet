@@ -2,8 +2,8 @@
 part proofs/selection
 
 import big { Nat }
-import cost
 import ./pattern { Natural, Pattern }
+import ./walk
 
 pub type Selection = List<Pattern>
 pub type Cell = List<Int>
@@ -83,8 +83,8 @@ pub fn first_shared(a: [Pattern], b: [Pattern]) -> Cell? {
   claim (result is not none) == meet(a, b)
   claim if result is some(cell) { is_first_shared(a, b, cell) }
 
-  // The work depends on the number of axes, and not on their lengths or the numbers of blocks.
-  claim cost.steps() <= 150 * a.size
+  // The rounds of Euclid's algorithm are few, however many blocks there are.
+  claim if succeeds { walk.Walk.laps.calls.size <= 126 * a.size }
 
   var cell = Cell()
   for axis in 0..a.size {

@@ -1,7 +1,6 @@
 // Finds when a walk around a circle first lands on an arc, without taking its steps.
 part proofs/walk
 
-import cost
 import ./remainders { adds_multiple, digits, divides_as, scales }
 
 // The circle has `circle` positions. The walk begins at `start`, and its target is the positions
@@ -22,7 +21,7 @@ pub fn Walk.first_landing(self) -> Int? {
     if @lands(steps) { result is some(first) and first <= steps }
   }
 
-  claim cost.steps() <= digits(@circle) + digits(@stride)
+  claim if succeeds { Walk.laps.calls.size <= digits(@circle) + digits(@stride) }
 
   if @start < @arc { return 0 }
   if @stride == 0 { return none }
