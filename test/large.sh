@@ -2,7 +2,7 @@
 # Runs the built program, $PROGRAM, on arrays that are far too large to list.
 set -eu
 
-# Each run takes under a second. One that visits cells or blocks is stopped, and fails the test.
+# Each run takes a second or so. One that visits cells or blocks is stopped, and fails the test.
 ulimit -t 20
 
 # Checks a plan, saves the report in the file out, and tests the exit code.
@@ -134,6 +134,20 @@ Reader r: 4,611,686,018,427,387,904 cells
   b supplies 2,305,843,009,213,693,951 cells, first at [2]
   No writer for 1 cell, such as [9223372036854775806].
 REPORT
+
+# The writers' count is rounded down, so the array's tail has no writer, and each reader has a gap.
+{
+  echo "array 1000000000000000"
+  for at in $(seq 0 1023); do
+    echo "writer w$at start $((at * 65536)) spacing 67108864 block 65536 count 14901161"
+  done
+  for at in $(seq 0 29); do
+    echo "reader r$at start $((at * 1000)) spacing 100000 block 1000 count 10000000000"
+  done
+} > no_tail
+expect_exit 1 no_tail
+expect_line "  No writer for 130,000 cells, such as [999999987000000]."
+expect_line "  No writer for 130,000 cells, such as [999999987029000]."
 
 # A report that can't be written mustn't pass for a verdict.
 if [ -w /dev/full ]; then
