@@ -86,7 +86,7 @@ The work, however long the axes are and however many blocks there are:
 - Finding whether and where two workers meet takes at most 126 rounds of Euclid's algorithm for each
   axis.
 - Counting what they share along an axis looks at no more than 1,000 block edges, and takes no more
-  than 1,024 rounds of Euclid's algorithm. The search for a gap tries at most 126 ranges on an axis.
+  than 1,024 rounds of Euclid's algorithm. The search for a gap tries at most 252 ranges on an axis.
 - No plan makes the program's arithmetic overflow, apart from the one conversion below.
 
 ## What's checked at run time

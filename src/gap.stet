@@ -76,46 +76,93 @@ fn layers_of(target: [Pattern], candidates: [Selection], axis: Size) -> List<Lay
   layers
 }
 
-// Bisects the axis for a position at which the layers supply fewer cells than the target has there.
+// Finds a position at which the layers supply fewer cells than the target has there.
+//
+// Counting a range of many blocks is slow, so the search makes few such counts. Between two layers'
+// ends the supply only repeats or grows, so a gap there shows early, while the ranges are short.
 fn short_position(along: Pattern, cross_section: Nat, layers: [Layer]) -> Int {
-  proved require is_short(along, cross_section.value(), layers, along.end)
+  proved require is_short(along, cross_section, layers, 0, along.end)
   claim along.has(result) and supplied_at(layers, result) < cross_section.value()
-  claim if succeeds { falls_short.calls.size <= 126 }
+  claim if succeeds { falls_short.calls.size <= 252 }
 
-  proof remainders.at_most_63_digits(along.end - 1)
-  var low = 0, high: Int = along.end
+  (from, to) = short_stretch(along, cross_section, layers)
+  proof remainders.at_most_63_digits(to - from - 1)
+  var low = 0, high = to - from
   while high - low > 1 {
-    invariant not is_short(along, cross_section.value(), layers, low)
-    invariant is_short(along, cross_section.value(), layers, high)
+    invariant 0 <= low < high <= to - from
+    invariant is_short(along, cross_section, layers, from + low, from + high)
+    invariant falls_short.calls.size + digits(high - low - 1) <= 126 + 63 + digits(low)
 
-    // Each try halves the range or doubles its start.
-    invariant falls_short.calls.size + digits(high - low - 1) <= 63 + digits(low)
-
-    // Short ranges are the quickest to count, so the range at most doubles until it has a gap.
-    middle = low + min((high - low) / 2, low + 1)
-    proof digits_grow(low, middle)
-    proof digits_grow(middle - low - 1, (high - low - 1) / 2)
-    proof digits_grow(high - middle - 1, high - low - 1)
-    if falls_short(along, cross_section, layers, middle) { high = middle } else { low = middle }
+    middle = next_try(low, high)
+    if falls_short(along, cross_section, layers, from + low, from + middle) {
+      high = middle
+    } else {
+      low = middle
+    }
   }
 
   proof remainders.at_most_63_digits(low)
-  proof one_more_position(along, layers, low)
-  low
+  proof one_more_position(along, layers, from + low)
+  from + low
 }
 
-fn falls_short(along: Pattern, cross_section: Nat, layers: [Layer], limit: Int) -> Bool {
-  require limit >= 0
-  claim result == is_short(along, cross_section.value(), layers, limit)
+// Returns a range of the axis that falls short, and in which no layer ends.
+fn short_stretch(along: Pattern, cross_section: Nat, layers: [Layer]) -> (Int, Int) {
+  proved require is_short(along, cross_section, layers, 0, along.end)
+  claim 0 <= result.0 < result.1 and is_short(along, cross_section, layers, result.0, result.1)
+  claim if succeeds { falls_short.calls.size <= 126 }
+
+  var cuts: List<Int> = [0]
+  cuts.extend(layers.map(layer => min(layer.pattern.end, along.end)).sorted())
+  cuts.push(along.end)
+  proof remainders.at_most_63_digits(cuts.size - 2)
+  var low = 0, high = cuts.size - 1
+  while high - low > 1 {
+    invariant 0 <= low < high < cuts.size
+    invariant is_short(along, cross_section, layers, cuts[low], cuts[high])
+    invariant falls_short.calls.size + digits(high - low - 1) <= 63 + digits(low)
+
+    middle = next_try(low, high)
+    if falls_short(along, cross_section, layers, cuts[low], cuts[middle]) {
+      high = middle
+    } else {
+      low = middle
+    }
+  }
+
+  proof remainders.at_most_63_digits(low)
+  (cuts[low], cuts[high])
+}
+
+// Bisects, except that `low` at most doubles, so an early answer is found by short ranges alone.
+fn next_try(low: Int, high: Int) -> Int {
+  require 0 <= low, high - low > 1
+  claim low < result < high
+
+  // Whichever side is kept, the range is halved or its start is doubled.
+  claim digits(result - low - 1) < digits(high - low - 1)
+  claim digits(high - result - 1) - digits(result) < digits(high - low - 1) - digits(low)
+
+  middle = low + min((high - low) / 2, low + 1)
+  proof digits_grow(low, middle)
+  proof digits_grow(middle - low - 1, (high - low - 1) / 2)
+  proof digits_grow(high - middle - 1, high - low - 1)
+  middle
+}
+
+fn falls_short(along: Pattern, cross_section: Nat, layers: [Layer], from: Int, to: Int) -> Bool {
+  require 0 <= from <= to
+  claim result == is_short(along, cross_section, layers, from, to)
 
   var supplied = Nat.zero()
   for at, layer in layers {
-    invariant supplied.value() == supplied_below(along, layers[..at], limit)
+    invariant supplied.value()
+      == supplied_below(along, layers[..at], to) - supplied_below(along, layers[..at], from)
 
-    positions = along.count_shared_below(layer.pattern, limit)
+    positions = along.count_shared_between(layer.pattern, from, to)
     supplied = supplied.add(layer.weight.mul(Nat.from_u64(u64(positions))))
   }
 
-  needed = cross_section.mul(Nat.from_u64(u64(along.count_shared_below(along, limit))))
+  needed = cross_section.mul(Nat.from_u64(u64(along.count_shared_between(along, from, to))))
   supplied.compare(needed) < 0
 }

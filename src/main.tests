@@ -107,7 +107,7 @@ test "writers that collide and also fall short" with scenarios {
     Collisions: 1
       low and high share 1 cell, first at [4]
 
-    Coverage: not full. Writers collide. No writer for at least 3 cells, such as [10].
+    Coverage: not full. Writers collide. No writer for at least 3 cells, such as [9].
     """)
 }
 
@@ -154,13 +154,13 @@ test "a reader's gaps are exact unless its own writers collide" with scenarios {
       low supplies 5 cells, first at [0]
       high supplies 5 cells, first at [4]
       Some of these writers collide, so their counts may overlap and hide gaps.
-      No writer for at least 3 cells, such as [10].
+      No writer for at least 3 cells, such as [9].
 
     Reader tail: 6 cells
       high supplies 2 cells, first at [7]
       No writer for 4 cells, such as [9].
 
-    Coverage: not full. Writers collide. No writer for at least 3 cells, such as [10].
+    Coverage: not full. Writers collide. No writer for at least 3 cells, such as [9].
     """)
 }
 

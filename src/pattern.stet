@@ -95,18 +95,19 @@ pub fn Pattern.first_shared(self, other: Pattern) -> Int? {
 pub fn Pattern.count_shared(self, other: Pattern) -> Natural {
   claim result == @positions().count(position => other.has(position))
 
-  @count_shared_below(other, @end)
+  @count_shared_between(other, 0, @end)
 }
 
 pub spec fn Pattern.shared_below(self, other: Pattern, limit: Int) -> Int {
   range_list(0, limit).count(position => @has(position) and other.has(position))
 }
 
-pub fn Pattern.count_shared_below(self, other: Pattern, limit: Natural) -> Natural {
-  claim result == @shared_below(other, limit)
+pub fn Pattern.count_shared_between(self, other: Pattern, low: Natural, high: Natural) -> Natural {
+  require low <= high
+  claim result == @shared_below(other, high) - @shared_below(other, low)
 
-  from = max(@cycle.start, other.cycle.start)
-  to = min(limit, min(@end, other.end))
-  proof shared_by_cycles(self, other, limit)
+  from = max(low, max(@cycle.start, other.cycle.start))
+  to = min(high, min(@end, other.end))
+  proof shared_by_cycles(self, other, low, high)
   if from < to { @cycle.count_shared(other.cycle, from, to) } else { 0 }
 }

@@ -17,8 +17,13 @@ spec fn supplied_at(layers: [Layer], position: Int) -> Int {
   layers.sum(layer => if layer.pattern.has(position) { layer.weight.value() } else { 0 })
 }
 
-spec fn is_short(along: Pattern, cross_section: Int, layers: [Layer], limit: Int) -> Bool {
-  supplied_below(along, layers, limit) < cross_section * along.shared_below(along, limit)
+spec fn shortfall_below(along: Pattern, cross_section: Nat, layers: [Layer], limit: Int) -> Int {
+  cross_section.value() * along.shared_below(along, limit) - supplied_below(along, layers, limit)
+}
+
+spec fn is_short(along: Pattern, cross_section: Nat, layers: [Layer], from: Int, to: Int) -> Bool {
+  shortfall_below(along, cross_section, layers, from)
+    < shortfall_below(along, cross_section, layers, to)
 }
 
 spec fn are_layers(layers: [Layer], target: [Pattern], candidates: [Selection], axis: Int) -> Bool {

@@ -34,13 +34,14 @@ pub proof fn all_are_below_end(pattern: Pattern, other: Pattern) {
     == pattern.shared_below(other, pattern.end)
 }
 
-proof fn shared_by_cycles(pattern: Pattern, other: Pattern, limit: Int) {
-  require limit >= 0
-  claim pattern.shared_below(other, limit) == pattern.cycle.shared(
-    other.cycle,
-    max(pattern.cycle.start, other.cycle.start),
-    min(limit, min(pattern.end, other.end)),
-  )
+proof fn shared_by_cycles(pattern: Pattern, other: Pattern, low: Int, high: Int) {
+  require 0 <= low <= high
+  claim pattern.shared_below(other, high) - pattern.shared_below(other, low)
+    == pattern.cycle.shared(
+      other.cycle,
+      max(low, max(pattern.cycle.start, other.cycle.start)),
+      min(high, min(pattern.end, other.end)),
+    )
 
-  if limit > 0 { shared_by_cycles(pattern, other, limit - 1) }
+  if high > low { shared_by_cycles(pattern, other, low, high - 1) }
 }
