@@ -71,6 +71,12 @@ test "a comment can't hide a writer that an editor shows on the next line" {
   expect complaint_about("# the last\r\r\n{hidden}") == "accepted"
 }
 
+test "a comment can't hide a writer after a Unicode line separator" {
+  hidden = "writer b start 0 spacing 1 block 1 count 1"
+  expect complaint_about("# the last\u{2028}{hidden}")
+    == "3: the comment goes on after a line separator"
+}
+
 test "each axis has to fit by itself, unless it selects nothing" {
   idle = "array 5 5\nwriter a spacing 1 1"
   expect complaint("{idle} start 9 0 block 1 1 count 0 1") == "accepted"
