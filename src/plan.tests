@@ -1,3 +1,5 @@
+import extra/ucd/breaks
+
 fn strided(start: Int, spacing: Int, block: Int, count: Int) -> Pattern {
   Pattern.of(Blocks { start, spacing, block, count }, Int.max_value()) else panic("it fits")
 }
@@ -75,6 +77,27 @@ test "a comment can't hide a writer after a Unicode line separator" {
   hidden = "writer b start 0 spacing 1 block 1 count 1"
   expect complaint_about("# the last\u{2028}{hidden}")
     == "3: the comment goes on after a line separator"
+}
+
+// Asks Unicode's own rules for laying out text, so that this shares no list with the parser.
+fn ends_a_line(c: Char) -> Bool {
+  breaks.line_segments("x{c}y").filter(segment => segment.break_kind is :mandatory).size > 1
+}
+
+test "a comment is refused just when it goes on after something that ends a line" {
+  var refused = List<Int>(), line_ends = List<Int>()
+  for code in 0..0x10000 {
+    c = Char.of(u32(code)) else continue
+    if complaint("array 1 # x{c}y") != "accepted" { refused.push(code) }
+    if ends_a_line(c) { line_ends.push(code) }
+    expect complaint("array 1 # x{c} \r\n") == "accepted"
+  }
+
+  expect refused == line_ends
+}
+
+test "a comment needn't be UTF-8" {
+  expect complaint(concat(["array 1 # x", [u8(each(0x80..=0xff))], "y"])) == "accepted"
 }
 
 test "each axis has to fit by itself, unless it selects nothing" {
