@@ -22,8 +22,8 @@
   a plan is reported.
 - A count or a block of 0 selects nothing, wherever it starts on that axis. The worker's other axes
   still have to fit. An array with an axis of length 0 has no cells, so it's fully covered.
-- A line ends with LF or CR LF. A comment that goes on after a lone CR is refused, since it could hide
-  a worker.
+- A line ends with LF or CR LF. A comment that goes on after any other line break (a lone CR, VT, FF,
+  U+0085, U+2028 or U+2029) is refused, since it could hide a worker.
 - A name is one word, with no `#` or control character. Two writers can't share a name, and nor can
   two readers, but a writer and a reader can.
 - Only writers collide. Readers may overlap anything, and don't affect the exit code.

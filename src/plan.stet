@@ -55,11 +55,7 @@ fn Parser.read_line(edit self, line: [u8]) {
   claim if succeeds { adds_line(old @plan, @plan, listing.words_of(line)) }
 
   (content, comment) = line.cut('#')
-
-  // An editor may break the line there, and show a worker that we'd skip as part of the comment.
-  if comment is some(text) and text.trim_end().has('\r') {
-    fail BadLine { message: "the comment goes on after a carriage return" }
-  }
+  if comment is some(text) { check_comment(text) }
 
   words = (content.utf8() else fail BadLine { message: "the line isn't UTF-8" }).words().list()
   keyword = words.first() else return
@@ -68,6 +64,29 @@ fn Parser.read_line(edit self, line: [u8]) {
   role = Role.from_name(keyword)
     else fail BadLine { message: "expected array, writer or reader, but found \"{keyword}\"" }
   @read_worker(role, words[1..])
+}
+
+// An editor or a terminal may start a new line at each of these, though a plan doesn't.
+table line_break_name(c: Char) -> Str? {
+  '\u{b}'    => "vertical tab"
+  '\u{c}'    => "form feed"
+  '\r'       => "carriage return"
+  '\u{85}'   => "next-line character"
+  '\u{2028}' => "line separator"
+  '\u{2029}' => "paragraph separator"
+  else       => none
+}
+
+// What follows a line break could look like a worker, which we'd skip as part of the comment.
+fn check_comment(comment: [u8]) {
+  var last_break: Str? = none
+  for c in comment.utf8_lossy().chars {
+    if last_break is some(name) and not c.is_space() {
+      fail BadLine { message: "the comment goes on after a {name}" }
+    }
+
+    last_break = line_break_name(c) else last_break
+  }
 }
 
 fn Parser.read_array(edit self, lengths: [Str]) {
