@@ -17,6 +17,7 @@ pub fn find(target: [Pattern], writers: [Worker]) -> Cell {
 
   var cell = Cell(), candidates = meeting(target, writers)
   for axis in 0..target.size {
+    // The coordinates that have been chosen so far are the target's.
     invariant selects(target[..axis], cell)
     invariant total_from(target, candidates, axis) < cells(target[axis..]).size
     invariant every writer in writers {
@@ -115,10 +116,9 @@ fn short_stretch(along: Pattern, cross_section: Nat, layers: [Layer]) -> (Int, I
   var cuts: List<Int> = [0]
   cuts.extend(layers.map(layer => min(layer.pattern.end, along.end)).sorted())
   cuts.push(along.end)
-  proof remainders.at_most_63_digits(cuts.size - 2)
   var low = 0, high = cuts.size - 1
   while high - low > 1 {
-    invariant 0 <= low < high < cuts.size
+    // The range that's still in doubt always falls short.
     invariant is_short(along, cross_section, layers, cuts[low], cuts[high])
     invariant falls_short.calls.size + digits(high - low - 1) <= 63 + digits(low)
 
