@@ -7,6 +7,15 @@
   tell, and never declares full coverage. The same goes for a reader whose writers collide.
 - **Is a block that's longer than its spacing a mistake?** It's accepted. A selection is a set of
   cells, so a cell in two of one worker's blocks counts once, and no worker collides with itself.
+  But HDF5 refuses such a selection, and swapping `spacing` and `block` by mistake can pass as full
+  coverage. It could be refused instead.
+- **Should the list of collisions have a limit?** Every pair is kept and listed. If a mistake gives
+  32,768 writers the same cells, that would need some 80 GB before the report begins. It could list
+  the first pairs and count the rest, which would change rule 1.
+- **How many writers must it handle?** Every pair is compared, so 65,536 take 30 to 40 seconds, and
+  a million would take hours. Sorting them first could speed up regular layouts.
+- **Should a plan have to mark its end?** It doesn't, so one that's cut short is judged by what's
+  left, and passes if only a colliding writer was lost. An `end` line would catch that.
 
 ## Rules that must always hold
 1. If two writers select the same cell, I'm told about that pair.

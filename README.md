@@ -54,7 +54,9 @@ if the report can't be written. A closed pipe, as after `| head`, ends it with 1
 
 The array's size hardly affects the time, but every pair of writers is compared. In one test, 4,096
 disjoint writers took 0.2 seconds, and 65,536 took 41. A pair that shares cells takes up to about
-0.1 ms more for each axis, and each collision takes some 150 bytes until the report is done.
+0.1 ms more for each axis. A reader with a gap usually takes up to 5 times as long as one without, and
+a sparse reader that rarely meets a gap took 13 times as long. Each collision takes some 150 bytes
+until the report is done, so 4,096 writers that all collide need over 1 GB.
 
 ## What's proved
 
@@ -98,9 +100,13 @@ The work, however long the axes are and however many blocks there are:
 
 - That a valid plan is accepted, however it's laid out. That bad names and misplaced underscores are
   refused, what a refusal says, and the other exit codes.
+- That the text which is checked comes from the file that you named, or else from standard input.
+- That a comment which could hide a worker behind an unusual line break is refused. The proofs take
+  only LF to end a line.
 - The report's text, with its names, numbers and verdict. Whole reports for random plans are compared
   with those of two models. One lists every cell, on axes up to 9 long. The other intersects
   arithmetic progressions, on axes up to 2^63 - 1 long.
 - That the cell after "such as" is the first unwritten one, when the writers are disjoint.
 - That the whole program is quick, since the limits above count rounds and tries, and no other work.
   test/large.sh runs writers and readers on arrays that are too large to list, with a time limit.
+  test/gap_time.sh compares the times of plans with and without gaps.
