@@ -1,5 +1,3 @@
-import extra/ucd/breaks
-
 fn strided(start: Int, spacing: Int, block: Int, count: Int) -> Pattern {
   Pattern.of(Blocks { start, spacing, block, count }, Int.max_value()) else panic("it fits")
 }
@@ -79,17 +77,14 @@ test "a comment can't hide a writer after a Unicode line separator" {
     == "3: the comment goes on after a line separator"
 }
 
-// Asks Unicode's own rules for laying out text, so that this shares no list with the parser.
-fn ends_a_line(c: Char) -> Bool {
-  breaks.line_segments("x{c}y").filter(segment => segment.break_kind is :mandatory).size > 1
-}
+// Unicode's mandatory line breaks, which are the classes BK, CR, LF and NL of UAX #14.
+const line_ends: List<Int> = [0x0a, 0x0b, 0x0c, 0x0d, 0x85, 0x2028, 0x2029]
 
 test "a comment is refused just when it goes on after something that ends a line" {
-  var refused = List<Int>(), line_ends = List<Int>()
+  var refused = List<Int>()
   for code in 0..0x10000 {
     c = Char.of(u32(code)) else continue
     if complaint("array 1 # x{c}y") != "accepted" { refused.push(code) }
-    if ends_a_line(c) { line_ends.push(code) }
     expect complaint("array 1 # x{c} \r\n") == "accepted"
   }
 
