@@ -48,6 +48,9 @@ if the report can't be written. A closed pipe, as after `| head`, ends it with 1
   each axis. Along an axis, the worker takes `count` blocks of `block` positions, which begin at
   `start`, `start + spacing` and so on, as in an HDF5 hyperslab. It selects each cell whose
   coordinates it takes on all the axes.
+- A block may be longer than its spacing, and each cell then counts once. **HDF5 refuses such a
+  selection,** so a plan that passes here can still fail there. Swapping `spacing` and `block` by
+  mistake can even pass as full coverage.
 - Positions and axes are numbered from 0. A number can be from 0 to 2^63 - 1, and may have
   underscores between its digits. The counts in the report have no limit.
 - `#` begins a comment.
