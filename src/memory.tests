@@ -1,6 +1,8 @@
 // Writes reports under a limit on memory, which depends only on the size of the plan.
+import random { Rng }
 import tasks
 import ./plan
+import ./plan_text { Axis, plan_text }
 import ./report
 
 const bytes_per_worker = 1024
@@ -23,4 +25,47 @@ test "writers that all collide are reported in little memory" {
   }
 
   expect pairs_listed(input) == 1024 * 1023 / 2
+}
+
+// Ways in which many writers can collide on a square array.
+type Mistake = same_rows | rows_and_columns | nested | wide_halos
+
+const side = 1000
+
+fn run(start: Int, length: Int) -> Axis { Axis { start, spacing: 1, block: length, count: 1 } }
+
+fn Mistake.writer(self, rank: Int) -> List<Axis> {
+  // The array's right half has no writer, so there's also a gap to find.
+  half = run(0, side / 2)
+  match self {
+    :same_rows => [run(rank % 3, 1), half]
+    :rows_and_columns if rank % 2 == 0 => [run(rank, 1), half]
+    :rows_and_columns => [half, run(rank, 1)]
+    :nested => [run(0, rank + 1), half]
+    :wide_halos => [run(rank, 100), half]
+  }
+}
+
+// A reader may meet all of the writers, none of them, or only some that don't collide.
+fn random_run(edit rng: Rng) -> Axis {
+  if rng.below(2) == 0 { run(0, side) } else { run(rng.below(side), 1) }
+}
+
+fn runs_meet(a: Axis, b: Axis) -> Bool {
+  a.start < b.start + b.block and b.start < a.start + a.block
+}
+
+test "however the writers collide, the memory goes by the number of workers" {
+  mistake = each(Mistake.all)
+  var rng = random.new(1)
+  var writers = List.filled_by(side / 2, rank => mistake.writer(rank))
+  if each(false, true) { rng.shuffle(edit writers) }
+  readers = List.filled_by(each(0, 200), _ => List.filled_by(2, _ => random_run(edit rng)))
+
+  var pairs = 0
+  for at, a in writers {
+    pairs += writers[..at].count(b => runs_meet(a[0], b[0]) and runs_meet(a[1], b[1]))
+  }
+
+  expect pairs_listed(plan_text(edit rng, [side, side], writers, readers)) == pairs
 }
