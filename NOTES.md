@@ -4,13 +4,15 @@
 None.
 
 ## Rules that must always hold
-1. If two writers select the same cell, I'm told about that pair.
+1. If two writers select the same cell, I'm told about that pair, and the total equals the number of
+   pairs that are listed.
 2. Every collision that I'm told about comes with a cell that both writers really select.
 3. Every count is exact, however large the array is.
 4. I'm told that the array is fully covered only if every cell has exactly one writer.
 5. A reader's list has every writer that supplies one of its cells, and no other.
 6. A cell that's shown to me as unwritten really has no writer.
 7. I never wait for the array's cells, or a worker's blocks, to be visited one by one.
+8. The memory that a run needs grows with the plan's size, and not with the number of collisions.
 
 ## Other rules
 - A selection that reaches outside the array is refused, and isn't clipped. Only the first mistake in

@@ -58,8 +58,9 @@ if the report can't be written. A closed pipe, as after `| head`, ends it with 1
 The array's size hardly affects the time, but every pair of writers is compared. In one test, 4,096
 disjoint writers took 0.2 seconds, and 65,536 took 41. A pair that shares cells takes up to about
 0.1 ms more for each axis. A reader with a gap usually takes up to 5 times as long as one without, and
-a sparse reader that rarely meets a gap took 13 times as long. Each collision takes some 150 bytes
-until the report is done, so 4,096 writers that all collide need over 1 GB.
+a sparse reader that rarely meets a gap took 13 times as long. A writer that collides is compared
+with the others twice, once for the total and once for the list. That way the memory only grows with
+the plan's size: 4,096 writers that all collide need 4 MB.
 
 ## What's proved
 
@@ -74,6 +75,7 @@ Reading a plan:
 The findings:
 - Every pair of writers with a cell in common is found, and no other pair. Each comes with a cell
   that both select.
+- A reader's writers are found to collide just when two of them have a cell in common.
 - A reader's suppliers are just the writers that share a cell with it.
 - The cell that's found for "first at" is the lowest of the shared cells, on every axis.
 - The counts of selected, shared and unwritten cells equal those that listing each cell once would
@@ -81,8 +83,8 @@ The findings:
 - A cell that's given as unwritten is in the array, or in that reader's selection, and has no writer.
 - Coverage is full just when the writers are disjoint and their counts add up to the array's size,
   which is just when every cell has exactly one writer.
-- The code that words the report is given the true collisions, and each reader in turn with its own
-  findings.
+- The code that words the report is given the total, and then every colliding pair and no other, in the
+  plan's order and as many as the total says. It's given each reader in turn with its own findings.
 - With a valid command line other than `--help`, exit code 0 means that every cell has exactly one
   writer, and 1 means that this isn't so.
 
@@ -110,6 +112,8 @@ The work, however long the axes are and however many blocks there are:
   with those of two models. One lists every cell, on axes up to 9 long. The other intersects
   arithmetic progressions, on axes up to 2^63 - 1 long.
 - That the cell after "such as" is the first unwritten one, when the writers are disjoint.
+- That the memory doesn't grow with the number of collisions. Reports on several kinds of mass
+  collision, with and without readers, have to fit in 1 KB for each worker.
 - That the whole program is quick, since the limits above count rounds and tries, and no other work.
   test/large.sh runs writers and readers on arrays that are too large to list, with a time limit.
   test/gap_time.sh compares the times of plans with and without gaps.

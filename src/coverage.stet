@@ -3,7 +3,7 @@ part proofs/coverage
 
 import big { Nat }
 import ./gap
-import ./overlap { Overlap, are_collisions, are_overlaps }
+import ./overlap { Overlap, are_overlaps }
 import ./pattern { Natural, Pattern }
 import ./plan { Plan, Worker, all_fit, have_axes }
 import ./selection { Cell, array_size, cells, is_inside, is_whole, meet, selects, shared }
@@ -36,7 +36,7 @@ spec fn Gaps.are_real(self, target: [Pattern], writers: [Worker]) -> Bool {
   @count.value() > 0 and selects(target, @cell) and writer_count(writers, @cell) == 0
 }
 
-spec fn suppliers_are_disjoint(target: [Pattern], writers: [Worker]) -> Bool {
+pub spec fn suppliers_are_disjoint(target: [Pattern], writers: [Worker]) -> Bool {
   every second in 0..writers.size {
     every first in 0..second {
       not (meet(target, writers[first].selection)
@@ -85,8 +85,9 @@ pub spec fn Supply.is_true(self, target: [Pattern], writers: [Worker]) -> Bool {
     }
 }
 
-pub fn supply(target: [Pattern], writers: [Worker], collisions: [List<Overlap>]) -> Supply {
-  proved require have_axes(writers, target.size), are_collisions(collisions, writers)
+pub fn supply(target: [Pattern], writers: [Worker], is_contested: Bool) -> Supply {
+  proved require have_axes(writers, target.size)
+  proved require is_contested == not suppliers_are_disjoint(target, writers)
   claim result.is_true(target, writers)
   claim terminates
 
@@ -101,7 +102,6 @@ pub fn supply(target: [Pattern], writers: [Worker], collisions: [List<Overlap>])
   suppliers = overlap.overlaps(target, writers)
   total = total_count(suppliers)
   proof suppliers_add_up(suppliers, target, writers)
-  proof rivals_are_collisions(suppliers, target, writers, collisions)
   proof counts_and_cells(target, writers)
 
   shortfall = if size.checked_sub(total) is some(count) and not count.is_zero() {
@@ -110,7 +110,7 @@ pub fn supply(target: [Pattern], writers: [Worker], collisions: [List<Overlap>])
     none
   }
 
-  coverage: Coverage = if any_collide(suppliers, collisions) {
+  coverage: Coverage = if is_contested {
     :contested(shortfall)
   } else if shortfall is some(gaps) {
     :gaps(gaps)
@@ -128,20 +128,4 @@ fn total_count(suppliers: [Overlap]) -> Nat {
   for supplier in suppliers { total = total.add(supplier.count) }
 
   total
-}
-
-fn any_collide(suppliers: [Overlap], collisions: [List<Overlap>]) -> Bool {
-  proved require every supplier in suppliers { supplier.writer < collisions.size }
-  claim result == has_rivals(suppliers, collisions)
-
-  var positions = Set<Size>()
-  for at, supplier in suppliers {
-    invariant every writer: Size {
-      positions.has(writer) == any each in suppliers[..at] { each.writer == writer }
-    }
-
-    positions.add(supplier.writer)
-  }
-
-  suppliers.any(supplier => collisions[supplier.writer].any(rival => positions.has(rival.writer)))
 }

@@ -53,7 +53,7 @@ fn meeting(target: [Pattern], writers: [Worker]) -> List<Selection> {
 
   var found = List<Selection>()
   for writer in writers {
-    if selection.first_shared(target, writer.selection) is not none { found.push(writer.selection) }
+    if selection.intersect(target, writer.selection) { found.push(writer.selection) }
   }
 
   found

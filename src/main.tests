@@ -42,6 +42,39 @@ test "each colliding pair is shown with its count and a cell" with scenarios {
     """)
 }
 
+test "writers that all collide are listed pair by pair, after the total" with scenarios {
+  plan = """
+    array 12
+    writer w0 start 0 spacing 4 block 1 count 3
+    writer w1 start 0 spacing 4 block 1 count 3
+    writer w2 start 0 spacing 4 block 1 count 3
+    writer w3 start 0 spacing 4 block 1 count 3
+    reader head start 0 spacing 1 block 2 count 1
+    """
+
+  expect_report(plan, 1, """
+    Array: 12 (12 cells)
+    Workers: 4 writers, 1 reader
+
+    Collisions: 6
+      w0 and w1 share 3 cells, first at [0]
+      w0 and w2 share 3 cells, first at [0]
+      w0 and w3 share 3 cells, first at [0]
+      w1 and w2 share 3 cells, first at [0]
+      w1 and w3 share 3 cells, first at [0]
+      w2 and w3 share 3 cells, first at [0]
+
+    Reader head: 2 cells
+      w0 supplies 1 cell, first at [0]
+      w1 supplies 1 cell, first at [0]
+      w2 supplies 1 cell, first at [0]
+      w3 supplies 1 cell, first at [0]
+      Some of these writers collide, so their counts may overlap and hide gaps.
+
+    Coverage: not full. Writers collide, which may hide gaps.
+    """)
+}
+
 test "disjoint writers that leave gaps" with scenarios {
   expect_report("array 12\nwriter a  start 0  spacing 4  block 3  count 3", 1, """
     Array: 12 (12 cells)

@@ -1,4 +1,4 @@
-// Finds the writers that share cells with a selection, or with each other.
+// Finds the writers that share cells with a selection.
 import big { Nat }
 import ./pattern { Pattern }
 import ./plan { Worker, have_axes }
@@ -32,6 +32,8 @@ pub spec fn meeting(target: [Pattern], writers: [Worker], from: Size) -> List<In
 pub fn overlaps(target: [Pattern], writers: [Worker], from: Size = 0) -> List<Overlap> {
   proved require from <= writers.size, have_axes(writers, target.size)
   claim are_overlaps(result, target, writers, from)
+  claim every at in 1..result.size { result[at - 1].writer < result[at].writer }
+  claim terminates
 
   var found = List<Overlap>()
   for writer in from..writers.size {
@@ -41,49 +43,6 @@ pub fn overlaps(target: [Pattern], writers: [Worker], from: Size = 0) -> List<Ov
     axes = writers[writer].selection
     cell = selection.first_shared(target, axes) else continue
     found.push(Overlap { writer, count: selection.count_shared(target, axes), cell })
-  }
-
-  found
-}
-
-// For each writer, its overlaps with the writers that come after it.
-pub type Collisions = List<List<Overlap>>
-
-pub spec fn are_collisions(found: [List<Overlap>], writers: [Worker]) -> Bool {
-  found.size == writers.size
-    and every at, writer in writers { are_overlaps(found[at], writer.selection, writers, at + 1) }
-}
-
-pub fn collisions(writers: [Worker]) -> Collisions {
-  proved require every writer in writers { have_axes(writers, writer.selection.size) }
-  claim are_collisions(result, writers)
-  claim terminates
-
-  // Whichever cell two writers both select, their pair is listed.
-  claim every second in 0..writers.size {
-    every first in 0..second {
-      every cell: Cell {
-        if selects(writers[first].selection, cell) and selects(writers[second].selection, cell) {
-          any overlap in result[first] { overlap.writer == second }
-        }
-      }
-    }
-  }
-
-  var found = Collisions()
-  for at, writer in writers { found.push(overlaps(writer.selection, writers, at + 1)) }
-
-  prove every second in 0..writers.size {
-    every first in 0..second {
-      every cell: Cell {
-        if selects(writers[first].selection, cell) and selects(writers[second].selection, cell) {
-          any overlap in found[first] { overlap.writer == second }
-        }
-      }
-    }
-  } by {
-    selection.sharing_is_meeting(writers[first].selection, writers[second].selection, cell)
-    is_listed(found[first], writers[first].selection, writers, first + 1, second)
   }
 
   found
@@ -106,4 +65,18 @@ pub proof fn is_listed(
 
   prove meeting(target, writers, from).has(writer)
     == (writer >= from and meet(target, writers[writer].selection))
+}
+
+pub proof fn sharers_meet(writers: [Worker]) {
+  claim every second in 0..writers.size {
+    every first in 0..second {
+      every cell: Cell {
+        if selects(writers[first].selection, cell) and selects(writers[second].selection, cell) {
+          meet(writers[first].selection, writers[second].selection)
+        }
+      }
+    }
+  } by {
+    selection.sharing_is_meeting(writers[first].selection, writers[second].selection, cell)
+  }
 }

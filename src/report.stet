@@ -2,9 +2,10 @@
 import big { Nat }
 import io
 import ./coverage { Coverage, Gaps, Supply }
-import ./overlap { Collisions }
-import ./plan { Plan, Worker }
-import ./selection
+import ./overlap { Overlap }
+import ./plan { Plan, Worker, have_axes }
+import ./selection { Cell, meet, selects }
+import ./survey { Survey }
 
 // Passes the report to `add` in pieces, since it can have a line for every pair of workers. Returns
 // true if the array is fully covered.
@@ -20,14 +21,15 @@ pub fn write(plan: Plan, add: fn([u8]) fails io.Error) -> Bool {
     writers == plan.writers and plan.readers.get(write_reader.calls.size) == reader
   }
 
-  collisions = overlap.collisions(plan.writers)
+  collisions = Survey.of(plan)
   whole = selection.whole(plan.shape)
-  array = coverage.supply(whole, plan.writers, collisions)
   proof coverage.full_array(plan, whole)
+  proof survey.counts_add_up(collisions, plan.writers)
+  array = coverage.supply(whole, plan.writers, collisions.pairs() > 0)
   write_summary(plan, array.size, add)
   write_collisions(plan.writers, collisions, add)
-  for reader in plan.readers {
-    supply = coverage.supply(reader.selection, plan.writers, collisions)
+  for at, reader in plan.readers {
+    supply = coverage.supply(reader.selection, plan.writers, collisions.contested[at])
     write_reader(reader, supply, plan.writers, add)
   }
 
@@ -42,20 +44,110 @@ fn write_summary(plan: Plan, size: Nat, add: fn([u8]) fails io.Error) {
   add("Workers: {writers}, {plan.readers.size.with_noun("reader", "readers")}\n")
 }
 
-fn write_collisions(writers: [Worker], collisions: Collisions, add: fn([u8]) fails io.Error) {
-  proved require overlap.are_collisions(collisions, writers)
-  proved require every found in collisions {
-    every each in found { each.writer < writers.size }
+fn write_collisions(writers: [Worker], collisions: Survey, add: fn([u8]) fails io.Error) {
+  proved require collisions.counts_rivals(writers)
+  proved require every writer in writers { have_axes(writers, writer.selection.size) }
+
+  // The total comes first, and is the number of pairs that follow it.
+  claim before write_pair(_, _, _, _) { write_total called }
+  claim before write_total(pairs, _) { pairs == survey.pairs_before(writers, writers.size) }
+  claim if succeeds {
+    write_total.calls.size == 1
+      and write_pair.calls.size == survey.pairs_before(writers, writers.size)
   }
 
-  pairs = collisions.sum(found => i128(found.size))
-  add("\nCollisions: {if pairs == 0 { "none" } else { pairs.text().with_commas() }}\n")
-  for first, found in collisions {
-    for each in found {
-      names = "{writers[first].name} and {writers[each.writer].name}"
-      add("  {names} share {cells(each.count)}, first at {each.cell}\n")
+  // The pairs are in the plan's order, so none is listed twice.
+  claim before write_pair(first, rival, _, _) { has_not_reached(first, rival.writer) }
+
+  // Whichever cell two writers both select, their pair is listed.
+  claim if succeeds {
+    every second in 0..writers.size {
+      every first in 0..second {
+        every cell: Cell {
+          if selects(writers[first].selection, cell) and selects(writers[second].selection, cell) {
+            was_listed(first, second)
+          }
+        }
+      }
     }
   }
+
+  proof survey.counts_add_up(collisions, writers)
+  write_total(collisions.pairs(), add)
+  for first, count in collisions.rival_counts {
+    invariant has_not_reached(first, 0)
+    invariant write_pair.calls.size == survey.pairs_before(writers, first)
+    invariant every second in 0..writers.size {
+      every earlier in 0..min(first, second) {
+        if meet(writers[earlier].selection, writers[second].selection) {
+          was_listed(earlier, second)
+        }
+      }
+    }
+
+    proof survey.no_rivals(writers, first)
+    if count > 0 { write_rivals(first, writers, add) }
+  }
+
+  proof overlap.sharers_meet(writers)
+}
+
+spec fn was_listed(first: Int, second: Int) -> Bool {
+  any write_pair(writer, rival, _, _) returned _ { writer == first and rival.writer == second }
+}
+
+spec fn has_not_reached(first: Int, second: Int) -> Bool {
+  every write_pair(writer, rival, _, _) returned _ {
+    writer < first or (writer == first and rival.writer < second)
+  }
+}
+
+fn write_total(pairs: i128, add: fn([u8]) fails io.Error) {
+  add("\nCollisions: {if pairs == 0 { "none" } else { pairs.text().with_commas() }}\n")
+}
+
+// Lists one writer's collisions with the writers that come after it.
+fn write_rivals(first: Size, writers: [Worker], add: fn([u8]) fails io.Error) {
+  proved require first < writers.size, have_axes(writers, writers[first].selection.size)
+  claim before write_pair(writer, rival, _, _) {
+    writer == first and has_not_reached(first, rival.writer)
+  }
+
+  claim if succeeds { has_not_reached(first + 1, 0) }
+  claim if succeeds { write_pair.calls.size == survey.rival_count(writers, first) }
+  claim if succeeds {
+    every second in first + 1..writers.size {
+      if meet(writers[first].selection, writers[second].selection) { was_listed(first, second) }
+    }
+  }
+
+  axes = writers[first].selection
+  rivals = overlap.overlaps(axes, writers, first + 1)
+  for at, rival in rivals {
+    invariant has_not_reached(
+      first,
+      if at < rivals.size { rivals[at].writer } else { writers.size },
+    )
+    invariant every each in rivals[..at] { was_listed(first, each.writer) }
+
+    write_pair(first, rival, writers, add)
+  }
+
+  prove every second in first + 1..writers.size {
+    if meet(axes, writers[second].selection) {
+      any rival in rivals { rival.writer == second }
+    }
+  } by {
+    overlap.is_listed(rivals, axes, writers, first + 1, second)
+  }
+}
+
+fn write_pair(first: Size, rival: Overlap, writers: [Worker], add: fn([u8]) fails io.Error) {
+  proved require first < rival.writer < writers.size
+  proved require rival.is_true(writers[first].selection, writers)
+
+  names = "{writers[first].name} and {writers[rival.writer].name}"
+  add("  {names} share {cells(rival.count)}, first at {rival.cell}\n")
 }
 
 fn write_reader(reader: Worker, supply: Supply, writers: [Worker], add: fn([u8]) fails io.Error) {

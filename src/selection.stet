@@ -103,6 +103,28 @@ pub fn first_shared(a: [Pattern], b: [Pattern]) -> Cell? {
   cell
 }
 
+// This is quicker than `first_shared`, since it doesn't build the cell.
+pub fn intersect(a: [Pattern], b: [Pattern]) -> Bool {
+  require a.size == b.size
+  claim result == meet(a, b)
+  claim if succeeds { walk.Walk.laps.calls.size <= 126 * a.size }
+
+  spec var cell = Cell()
+  for axis in 0..a.size {
+    invariant selects(a[..axis], cell) and selects(b[..axis], cell)
+
+    position = a[axis].first_shared(b[axis]) else {
+      proof apart_on_one_axis(a, b, axis)
+      return false
+    }
+
+    spec cell = cell + [position]
+  }
+
+  proof sharing_is_meeting(a, b, cell)
+  true
+}
+
 pub fn count_shared(a: [Pattern], b: [Pattern]) -> Nat {
   require a.size == b.size
   claim result.value() == shared(a, b)

@@ -149,6 +149,38 @@ expect_exit 1 no_tail
 expect_line "  No writer for 130,000 cells, such as [999999987000000]."
 expect_line "  No writer for 130,000 cells, such as [999999987029000]."
 
+# Nobody's start has its rank, so every pair collides. The report is too large to save.
+{
+  echo "array 4096000"
+  for at in $(seq 0 4095); do echo "writer w$at start 0 spacing 4096 block 1 count 1000"; done
+} > no_ranks
+"$PROGRAM" no_ranks | sed -n '4,5p; 8386564,$p' > out
+diff - out <<'REPORT'
+Collisions: 8,386,560
+  w0 and w1 share 1,000 cells, first at [0]
+  w4094 and w4095 share 1,000 cells, first at [0]
+
+Coverage: not full. Writers collide, which may hide gaps.
+REPORT
+
+# Every writer collides with 100 strays, and only the last reader meets one. Comparing each reader's
+# 4,096 suppliers with each other would take over a minute.
+{
+  echo "array 4096000"
+  for at in $(seq 0 4095); do echo "writer w$at start $at spacing 4096 block 1 count 1000"; done
+  for at in $(seq 900 999); do
+    echo "writer stray$at start $((at * 4096)) spacing 1 block 4096 count 1"
+  done
+  for at in $(seq 0 900); do
+    echo "reader r$at start $((at * 4096)) spacing 1 block 4096 count 1"
+  done
+} > strays
+"$PROGRAM" strays | grep -v -e " share " -e " supplies " | grep -B 1 "Some of these" > out
+diff - out <<'REPORT'
+Reader r900: 4,096 cells
+  Some of these writers collide, so their counts may overlap and hide gaps.
+REPORT
+
 # A report that can't be written mustn't pass for a verdict.
 if [ -w /dev/full ]; then
   code=0

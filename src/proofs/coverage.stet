@@ -1,44 +1,5 @@
 part of coverage
 
-spec fn has_rivals(suppliers: [Overlap], collisions: [List<Overlap>]) -> Bool {
-  any supplier in suppliers {
-    supplier.writer < collisions.size and any rival in collisions[supplier.writer] {
-      any each in suppliers { each.writer == rival.writer }
-    }
-  }
-}
-
-proof fn rivals_are_collisions(
-  suppliers: [Overlap],
-  target: [Pattern],
-  writers: [Worker],
-  collisions: [List<Overlap>],
-) {
-  require are_overlaps(suppliers, target, writers, 0), are_collisions(collisions, writers)
-  claim has_rivals(suppliers, collisions) == not suppliers_are_disjoint(target, writers)
-
-  prove every second in 0..writers.size {
-    every first in 0..second {
-      if meet(target, writers[first].selection)
-          and meet(target, writers[second].selection)
-          and meet(writers[first].selection, writers[second].selection) {
-        has_rivals(suppliers, collisions)
-      }
-    }
-  }
-
-  prove every supplier in suppliers {
-    every rival in collisions[supplier.writer] {
-      if any each in suppliers { each.writer == rival.writer } {
-        not suppliers_are_disjoint(target, writers)
-      }
-    }
-  } by {
-    first = supplier.writer
-    overlap.is_listed(collisions[first], writers[first].selection, writers, first + 1, rival.writer)
-  }
-}
-
 spec fn supplied_by(target: [Pattern], writers: [Worker], at: Int) -> Int {
   if 0 <= at < writers.size { shared(target, writers[at].selection) } else { 0 }
 }
@@ -143,6 +104,7 @@ pub proof fn full_array(plan: Plan, array: [Pattern]) {
   require is_whole(array, plan.shape), cells(array).size == array_size(plan.shape)
   claim is_full(array, plan.writers) == is_covered(plan)
   claim is_full(array, plan.writers) == is_written_once(plan)
+  claim suppliers_are_disjoint(array, plan.writers) == are_disjoint(plan.writers)
 
   writers = plan.writers
   all_are_suppliers(array, writers, plan.shape)
