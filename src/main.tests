@@ -97,6 +97,65 @@ test "an array with no cells is fully covered" with scenarios {
     """)
 }
 
+test "an idle writer may start outside the array" with scenarios {
+  plan = """
+    array 10 10
+    writer all start 0 0 spacing 1 1 block 10 10 count 1 1
+    writer idle start 0 50 spacing 1 1 block 1 1 count 0 1
+    """
+
+  expect_report(plan, 0, """
+    Array: 10 x 10 (100 cells)
+    Workers: 2 writers, 0 readers
+
+    Collisions: none
+
+    Coverage: full. Every cell has exactly one writer.
+    """)
+}
+
+test "idle workers are counted, and share no cells" with scenarios {
+  most = Int.max_value()
+  plan = """
+    array 4 6
+    writer spare start {most} 0 spacing {most} 1 block {most} 0 count {most} 3
+    writer top start 0 0 spacing 1 1 block 3 6 count 1 1
+    reader none start 9 2 spacing 2 1 block 1 1 count 5 0
+    reader column start 0 5 spacing 1 1 block 4 1 count 1 1
+    """
+
+  expect_report(plan, 1, """
+    Array: 4 x 6 (24 cells)
+    Workers: 2 writers, 2 readers
+
+    Collisions: none
+
+    Reader none: 0 cells
+
+    Reader column: 4 cells
+      top supplies 3 cells, first at [0, 5]
+      No writer for 1 cell, such as [3, 5].
+
+    Coverage: not full. No writer for 6 cells, such as [3, 0].
+    """)
+}
+
+test "an idle writer fits an array with no cells" with scenarios {
+  plan = """
+    array 0 5
+    writer idle start 0 0 spacing 1 1 block 1 5 count 1 0
+    """
+
+  expect_report(plan, 0, """
+    Array: 0 x 5 (0 cells)
+    Workers: 1 writer, 0 readers
+
+    Collisions: none
+
+    Coverage: full. Every cell has exactly one writer.
+    """)
+}
+
 test "a reader is warned of writers that collide outside its selection" with scenarios {
   plan = "array 9\n{off_by_one}\nreader ends  start 0  spacing 8  block 1  count 2"
   expect_report(plan, 1, """

@@ -95,12 +95,22 @@ test "a comment needn't be UTF-8" {
   expect complaint(concat(["array 1 # x", [u8(each(0x80..=0xff))], "y"])) == "accepted"
 }
 
-test "each axis has to fit by itself, unless it selects nothing" {
+test "each axis has to fit, unless the worker selects nothing" {
   idle = "array 5 5\nwriter a spacing 1 1"
   expect complaint("{idle} start 9 0 block 1 1 count 0 1") == "accepted"
   expect complaint("{idle} start 9 0 block 0 1 count 1 1") == "accepted"
-  expect complaint("{idle} start 0 9 block 1 1 count 0 1")
-    == "2: the selection reaches position 9 on axis 1, whose length is 5"
+  expect complaint("{idle} start 0 9 block 1 1 count 0 1") == "accepted"
+  expect complaint("array 10 10\nwriter busy start 0 50 spacing 1 1 block 1 1 count 1 1")
+    == "2: the selection reaches position 50 on axis 1, whose length is 10"
+}
+
+test "an idle worker's line still has to be well formed" {
+  idle = "array 10 10\nwriter idle spacing 1 1 block 1 1 count 0 1"
+  expect complaint("{idle} start 0") == "2: start has 1 number, but the array has 2 axes"
+  expect complaint("{idle} start 0 9223372036854775808")
+    == `2: expected a whole number from 0 to 9223372036854775807, but found "9223372036854775808"`
+  expect complaint("{idle} start 0 50\nwriter idle start 0 0 spacing 1 1 block 10 10 count 1 1")
+    == `3: there's already a writer named "idle"`
 }
 
 test "a damaged plan is read or refused, and never panics" (position: u16, new_byte: u8?) {
