@@ -22,6 +22,10 @@ fn listed(axes: [Axis]) -> Cells {
   Set.of(found)
 }
 
+fn every_cell(shape: [Int]) -> Cells {
+  listed(shape.map(length => Axis { start: 0, spacing: 1, block: 1, count: length }))
+}
+
 fn cell_count(count: Int) -> Text { count.with_noun("cell", "cells") }
 
 fn sample(both: Cells) -> Text {
@@ -119,6 +123,16 @@ fn random_axis(edit rng: Rng, length: Int) -> Axis {
   }
 }
 
+// A few workers are idle, and those may reach outside the array.
+fn random_worker(edit rng: Rng, shape: [Int]) -> List<Axis> {
+  if rng.below(10) > 0 { return shape.map(length => random_axis(edit rng, length)) }
+
+  var axes = shape.map(length => random_axis(edit rng, 3 * length))
+  at = rng.below(axes.size)
+  if rng.below(2) == 0 { axes[at].count = 0 } else { axes[at].block = 0 }
+  axes
+}
+
 // Random selections almost never fit together, so this deals the array out to some writers.
 fn dealt_writers(edit rng: Rng, shape: [Int]) -> List<List<Axis>> {
   var writers: List<List<Axis>> = [[]]
@@ -143,18 +157,16 @@ test "the report is that of a model that lists every cell" (seed: u64) {
   shape = List.filled_by(1 + rng.below(3), _ => 1 + rng.below(9))
   var writers = if rng.below(2) == 0 { dealt_writers(edit rng, shape) } else { [] }
   if writers.size > 0 and rng.below(3) == 0 { _ = writers.remove(rng.below(writers.size)) }
-  for _ in 0..rng.below(3) {
-    writers.push(shape.map(length => random_axis(edit rng, length)))
-  }
+  for _ in 0..rng.below(3) { writers.push(random_worker(edit rng, shape)) }
 
   rng.shuffle(edit writers)
-  readers = List.filled_by(rng.below(3), _ => shape.map(length => random_axis(edit rng, length)))
+  readers = List.filled_by(rng.below(3), _ => random_worker(edit rng, shape))
 
   input = plan_text(edit rng, shape, writers, readers)
   var output = List<u8>()
   is_covered = write(plan.parse(input), piece => output.extend(piece))
 
-  array = listed(shape.map(length => Axis { start: 0, spacing: 1, block: 1, count: length }))
+  array = every_cell(shape)
   written = writers.map(axes => listed(axes))
   var expected: Lines = [
     ["Array: {shape.map(length => "{length}").join(" x ")} ({cell_count(array.size)})"],
@@ -170,4 +182,24 @@ test "the report is that of a model that lists every cell" (seed: u64) {
   expect text.lines().size == expected.size
   for at, line in text.lines() { expect expected[at].any(wording => wording == line) }
   expect is_covered == is_partition(array, written)
+}
+
+test "a worker is refused just when it selects a cell outside the array" (seed: u64) {
+  var rng = random.new(seed)
+  shape = List.filled_by(1 + rng.below(3), _ => rng.below(10))
+  axes = shape.map(_ => {
+    Axis { start: rng.below(6), spacing: rng.below(4), block: rng.below(3), count: rng.below(4) }
+  })
+
+  input = if rng.below(2) == 0 {
+    plan_text(edit rng, shape, [axes], [])
+  } else {
+    plan_text(edit rng, shape, [], [axes])
+  }
+
+  if every_cell(shape).has_all(listed(axes)) {
+    _ = plan.parse(input)
+  } else {
+    expect plan.parse(input) fails plan.BadPlan { .. }
+  }
 }
