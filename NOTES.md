@@ -13,12 +13,14 @@ None.
 6. A cell that's shown to me as unwritten really has no writer.
 7. I never wait for the array's cells, or a worker's blocks, to be visited one by one.
 8. The memory that a run needs grows with the plan's size, and not with the number of collisions.
+9. A worker is refused for reaching outside the array just when it selects a cell outside the array.
 
 ## Other rules
-- A selection that reaches outside the array is refused, and isn't clipped. Only the first mistake in
-  a plan is reported.
-- A count or a block of 0 selects nothing, wherever it starts on that axis. The worker's other axes
-  still have to fit. An array with an axis of length 0 has no cells, so it's fully covered.
+- Only the first mistake in a plan is reported.
+- A writer or reader with a count or a block of 0 on any axis selects nothing, and is accepted however
+  far its other axes reach. It's counted among the workers, and such a reader is listed with 0 cells.
+  Its line must still be well formed, with a name of its own and every number in range.
+- An array with an axis of length 0 has no cells, so it's fully covered.
 - A block that's longer than its spacing is accepted. Each cell counts once, and no worker collides
   with itself.
 - There's no limit on writers or axes, and the speed that README.md gives will do.

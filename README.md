@@ -48,6 +48,8 @@ if the report can't be written. A closed pipe, as after `| head`, ends it with 1
   each axis. Along an axis, the worker takes `count` blocks of `block` positions, which begin at
   `start`, `start + spacing` and so on, as in an HDF5 hyperslab. It selects each cell whose
   coordinates it takes on all the axes.
+- A worker that selects a cell outside the array is refused. One with a count or a block of 0 on any
+  axis selects nothing, so it's accepted however far its other axes reach.
 - A block may be longer than its spacing, and each cell then counts once. **HDF5 refuses such a
   selection,** so a plan that passes here can still fail there. Swapping `spacing` and `block` by
   mistake can even pass as full coverage.
@@ -71,6 +73,8 @@ Reading a plan:
 - An accepted plan has the array's lengths, and a worker for each `writer` or `reader` line, with its
   name and in order. No line is skipped, unless it's blank or a comment.
 - Each worker selects just the cells that its line's numbers describe, and they're all in the array.
+- The check that a worker's numbers fit the array refuses them just when they select a cell outside
+  it.
 
 The findings:
 - Every pair of writers with a cell in common is found, and no other pair. Each comes with a cell

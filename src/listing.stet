@@ -22,11 +22,19 @@ pub spec fn blocks_on(words: [List<u8>], axis: Int) -> Blocks? {
   }
 }
 
-// `words` are those after a worker's name. They have the four fields, and nothing else.
+pub spec fn is_idle(words: [List<u8>], axes: Int) -> Bool {
+  any axis in 0..axes {
+    listed(words, "count", axis) == 0 or listed(words, "block", axis) == 0
+  }
+}
+
+// `words` are those after a worker's name. They have the four fields, and nothing else. An idle
+// worker has no cell, so it has no position on any axis.
 pub spec fn describes(words: [List<u8>], axes: [Pattern]) -> Bool {
   words.size == 4 * (1 + axes.size) and every axis, pattern in axes {
-    blocks_on(words, axis) is some(blocks)
-      and every position: Int { pattern.has(position) == blocks.selects(position) }
+    blocks_on(words, axis) is some(blocks) and every position: Int {
+      pattern.has(position) == (blocks.selects(position) and not is_idle(words, axes.size))
+    }
   }
 }
 

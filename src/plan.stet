@@ -3,7 +3,7 @@ part proofs/plan
 
 import ./listing
 import ./pattern { Blocks, Natural, Pattern }
-import ./selection { Selection, fits }
+import ./selection { Selection, fits, is_inside }
 
 pub data Worker { name: Text, selection: Selection }
 
@@ -125,15 +125,37 @@ fn parse_selection(words: [Str], shape: [Natural]) -> Selection {
   sizes = numbers_of(fields, :block, shape.size)
   counts = numbers_of(fields, :count, shape.size)
 
+  listed = List.filled_by(shape.size, axis => Blocks {
+    start: starts[axis],
+    spacing: spacings[axis],
+    block: sizes[axis],
+    count: counts[axis],
+  })
+
+  prove every axis, blocks in listed { listing.blocks_on(words, axis) == blocks }
+  prove is_idle(listed) == listing.is_idle(words, shape.size)
+  selection_of(listed, shape)
+}
+
+fn selection_of(listed: [Blocks], shape: [Natural]) -> Selection {
+  proved require listed.size == shape.size
+  claim fails == reaches_outside(listed, shape)
+  claim if succeeds {
+    fits(result, shape) and every axis, blocks in listed {
+      every position: Int {
+        result[axis].has(position) == (blocks.selects(position) and not is_idle(listed))
+      }
+    }
+  }
+
+  proof outside_on_one_axis(listed, shape)
+
+  // One empty axis leaves the worker with no cells, however far the others reach.
+  if listed.any(blocks => blocks.last() is none) { return shape.map(_ => Pattern.run(0, 0)) }
+
   var axes = Selection()
   for axis, length in shape {
-    blocks = Blocks {
-      start: starts[axis],
-      spacing: spacings[axis],
-      block: sizes[axis],
-      count: counts[axis],
-    }
-
+    blocks = listed[axis]
     axes.push(Pattern.of(blocks, length) else {
       last = blocks.last() else panic("an empty pattern always fits")
       fail BadLine {

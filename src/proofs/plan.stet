@@ -30,6 +30,41 @@ proof fn without_underscores(word: [u8]) {
   }
 }
 
+// Unlike a Cell, its coordinates may be past 2^63, as a worker's can.
+spec data Point { cell: List<Int> }
+
+// The worker selects a cell that isn't in the array.
+spec fn reaches_outside(listed: [Blocks], shape: [Natural]) -> Bool {
+  any point: Point {
+    takes(listed, point.cell) and not is_inside(shape, point.cell)
+  }
+}
+
+spec fn takes(listed: [Blocks], cell: [Int]) -> Bool {
+  cell.size == listed.size and every axis, blocks in listed { blocks.selects(cell[axis]) }
+}
+
+spec fn is_idle(listed: [Blocks]) -> Bool {
+  any blocks in listed { blocks.count == 0 or blocks.block == 0 }
+}
+
+spec fn last_cell(listed: [Blocks]) -> List<Int> {
+  listed.map(blocks => blocks.start + (blocks.count - 1) * blocks.spacing + blocks.block - 1)
+}
+
+proof fn outside_on_one_axis(listed: [Blocks], shape: [Natural]) {
+  require listed.size == shape.size
+  claim reaches_outside(listed, shape)
+    == ((every blocks in listed { blocks.last() is not none })
+      and any axis, blocks in listed { blocks.last() is some(last) and last >= shape[axis] })
+
+  if every blocks in listed { blocks.last() is not none } {
+    corner = Point { cell: last_cell(listed) }
+    prove takes(listed, corner.cell)
+    prove if not is_inside(shape, corner.cell) { reaches_outside(listed, shape) }
+  }
+}
+
 spec fn has_read(so_far: Plan?, lines: [List<List<u8>>]) -> Bool {
   if so_far is some(plan) {
     listing.spells(lines, plan)
