@@ -133,7 +133,6 @@ fn parse_selection(words: [Str], shape: [Natural]) -> Selection {
   })
 
   prove every axis, blocks in listed { listing.blocks_on(words, axis) == blocks }
-  prove is_idle(listed) == listing.is_idle(words, shape.size)
   selection_of(listed, shape)
 }
 

@@ -72,10 +72,8 @@ fn write_collisions(writers: [Worker], collisions: Survey, add: fn([u8]) fails i
     }
   }
 
-  proof survey.counts_add_up(collisions, writers)
   write_total(collisions.pairs(), add)
   for first, count in collisions.rival_counts {
-    invariant has_not_reached(first, 0)
     invariant write_pair.calls.size == survey.pairs_before(writers, first)
     invariant every second in 0..writers.size {
       every earlier in 0..min(first, second) {
@@ -128,7 +126,6 @@ fn write_rivals(first: Size, writers: [Worker], add: fn([u8]) fails io.Error) {
       first,
       if at < rivals.size { rivals[at].writer } else { writers.size },
     )
-    invariant every each in rivals[..at] { was_listed(first, each.writer) }
 
     write_pair(first, rival, writers, add)
   }

@@ -111,6 +111,7 @@ pub fn intersect(a: [Pattern], b: [Pattern]) -> Bool {
 
   spec var cell = Cell()
   for axis in 0..a.size {
+    // Only the proof has this cell, which shows that the selections meet.
     invariant selects(a[..axis], cell) and selects(b[..axis], cell)
 
     position = a[axis].first_shared(b[axis]) else {

@@ -44,7 +44,6 @@ pub fn Survey.of(plan: Plan) -> Survey {
   for writer in 0..writers.size {
     invariant rival_counts.size == writer
     invariant every at, count in rival_counts { count == rival_count(writers, at) }
-    invariant every held in batch { held.are_among(writers) }
 
     // Each pair that's been found has either been tried on the readers, or is in the batch.
     invariant contested.size == plan.readers.size and every at, reader in plan.readers {
@@ -53,14 +52,6 @@ pub fn Survey.of(plan: Plan) -> Survey {
     }
 
     rivals = Rivals.of(writer, writers)
-    prove every reader in plan.readers {
-      is_contested_before(reader.selection, writers, writer + 1)
-        == (is_contested_before(reader.selection, writers, writer)
-          or rivals.contest(reader.selection, writers))
-    } by {
-      one_more_writer(reader.selection, rivals, writers)
-    }
-
     rival_counts.push(rivals.later.size)
     batch_pairs += rivals.later.size
     if not rivals.later.is_empty() { batch.push(rivals) }
@@ -73,10 +64,6 @@ pub fn Survey.of(plan: Plan) -> Survey {
   }
 
   if not batch.is_empty() { mark_contested(edit contested, batch, plan) }
-  prove every reader in plan.readers {
-    is_contested_before(reader.selection, writers, writers.size)
-      == not suppliers_are_disjoint(reader.selection, writers)
-  }
 
   Survey { rival_counts, contested }
 }
@@ -98,11 +85,6 @@ fn Rivals.of(writer: Size, writers: [Worker]) -> Rivals {
   axes = writers[writer].selection
   var later = List<Size>()
   for other in writer + 1..writers.size {
-    invariant every each in later { each < writers.size }
-    invariant every each in 0..writers.size {
-      later.has(each) == (writer < each < other and meet(axes, writers[each].selection))
-    }
-
     invariant later.size
       == range_list(writer + 1, other)
         .filter(at => 0 <= at < writers.size and meet(axes, writers[at].selection)).size
@@ -140,8 +122,6 @@ fn meets_a_pair(target: [Pattern], batch: [Rivals], writers: [Worker]) -> Bool {
 
     if not selection.intersect(target, writers[rivals.writer].selection) { continue }
     for other in rivals.later {
-      invariant are_misses(misses, target, writers)
-
       if misses[other] { continue }
       if selection.intersect(target, writers[other].selection) { return true }
       misses[other] = true

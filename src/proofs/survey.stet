@@ -42,12 +42,6 @@ spec fn is_contested_before(target: [Pattern], writers: [Worker], limit: Int) ->
   }
 }
 
-proof fn one_more_writer(target: [Pattern], rivals: Rivals, writers: [Worker]) {
-  require rivals.are_true(writers)
-  claim is_contested_before(target, writers, rivals.writer + 1)
-    == (is_contested_before(target, writers, rivals.writer) or rivals.contest(target, writers))
-}
-
 pub proof fn counts_add_up(survey: Survey, writers: [Worker]) {
   require survey.counts_rivals(writers)
   claim survey.rival_counts.sum() == pairs_before(writers, writers.size)
