@@ -12,23 +12,35 @@ None.
 5. A reader's list has every writer that supplies one of its cells, and no other.
 6. A cell that's shown to me as unwritten really has no writer.
 7. I never wait for the array's cells, or a worker's blocks, to be visited one by one.
-8. The memory that a run needs grows with the plan's size, and not with the number of collisions.
+8. The memory that a run needs grows with the plan's size, and not with the number of collisions. A
+   grid counts as its members.
 9. A worker is refused for reaching outside the array just when it selects a cell outside the array.
+10. A worker with a stop selects just those cells of its blocks that lie before the stop on every axis.
+11. A grid's line gets exactly the report and exit code that its members would get, written out in
+    order with a line each, unless it takes the plan's grids past 1,000,000 members.
 
 ## Other rules
-- Only the first mistake in a plan is reported.
-- A writer or reader with a count or a block of 0 on any axis selects nothing, and is accepted however
-  far its other axes reach. It's counted among the workers, and such a reader is listed with 0 cells.
-  Its line must still be well formed, with a name of its own and every number in range.
+- Only the first mistake in a plan is reported. On a grid's line, the fields come first, then the
+  limit on members, and then each member in turn, with its name before its selection.
+- A writer or reader selects nothing if any axis has a count or a block of 0, or a start at or past its
+  stop. It's accepted however far its other axes reach, even as a member whose start works out above
+  2^63 - 1. It's counted among the workers, and such a reader is listed with 0 cells. Its line must
+  still be well formed, with a name of its own and every number in range.
+- A worker that reaches outside the array is refused with the highest position that it really selects
+  on the first such axis. A member is also named.
+- A grid takes no longer than its members written out.
 - An array with an axis of length 0 has no cells, so it's fully covered.
 - A block that's longer than its spacing is accepted. Each cell counts once, and no worker collides
   with itself.
-- There's no limit on writers or axes, and the speed that README.md gives will do.
+- A plan's grids may have 1,000,000 members in all, writers and readers, idle or not. The line that
+  passes this is refused at once, however large its grid. There's no limit on other workers or on axes,
+  and the speed that README.md gives will do.
 - A plan needs no line to mark its end, so one that's cut short is judged by what's left.
 - A line ends with LF or CR LF. A comment that goes on after any other line break (a lone CR, VT, FF,
   U+0085, U+2028 or U+2029) is refused, since it could hide a worker.
 - A name is one word, with no `#` or control character. Two writers can't share a name, and nor can
-  two readers, but a writer and a reader can.
+  two readers, but a writer and a reader can. A grid takes its members' names, even if it has only one
+  member, and leaves its bare name free for another worker or grid.
 - Only writers collide. Readers may overlap anything, and don't affect the exit code.
 - A reader is warned if any two of its writers collide, even outside the reader's selection.
 - When writers collide, the number of unwritten cells, in the array or for a reader, may be a lower
