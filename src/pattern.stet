@@ -6,13 +6,37 @@ import ./remainders { divides_as, scales }
 
 pub type Natural = Int where it >= 0
 
-// One axis of a selection, as an engineer lists it.
-pub data Blocks { start: Natural, spacing: Natural, block: Natural, count: Natural }
+// One axis of a selection, as an engineer lists it. With no count, the blocks go on until the stop.
+pub data Blocks {
+  start: Natural,
+  spacing: Natural,
+  block: Natural,
+  count: Natural? = none,
+  stop: Natural? = none,
+} where count is not none or stop is not none
 
 pub spec fn Blocks.selects(self, position: Int) -> Bool {
-  any i in 0..@count {
-    @start + i * @spacing <= position < @start + i * @spacing + @block
+  is_under(position, @stop) and any i: Natural {
+    is_under(i, @count) and @start + i * @spacing <= position < @start + i * @spacing + @block
   }
+}
+
+pub spec fn Blocks.is_empty(self) -> Bool {
+  @count == 0 or @block == 0 or not is_under(@start, @stop)
+}
+
+spec fn is_under(number: Int, limit: Natural?) -> Bool {
+  if limit is some(given) { number < given } else { true }
+}
+
+// Returns how many blocks are taken, in whole or in part.
+fn Blocks.taken(self) -> Natural {
+  stop = @stop else return @count else panic("blocks have a count or a stop")
+  if @start >= stop { return 0 }
+
+  // With a spacing of 0, the later blocks only repeat the first.
+  before_stop = if @spacing == 0 { 1 } else { (stop - @start).ceil_div(@spacing) }
+  if @count is some(count) { min(count, before_stop) } else { before_stop }
 }
 
 // Returns the highest position that's selected, or none if nothing is.
@@ -22,8 +46,10 @@ pub fn Blocks.last(self) -> i128? {
     if @selects(position) { result is some(last) and position <= last }
   }
 
-  if @count == 0 or @block == 0 { return none }
-  @start + i128(@count - 1) * @spacing + @block - 1
+  taken = @taken()
+  if taken == 0 or @block == 0 { return none }
+  end = @start + i128(taken - 1) * @spacing + @block
+  if @stop is some(stop) { min(end, stop) - 1 } else { end - 1 }
 }
 
 // The same positions in a standard form, in which no two blocks overlap.
@@ -47,7 +73,7 @@ pub fn Pattern.of(blocks: Blocks, length: Natural) -> Pattern? {
   if last >= length { return none }
 
   end = Int(last) + 1
-  if blocks.count == 1 or blocks.block >= blocks.spacing {
+  if blocks.taken() == 1 or blocks.block >= blocks.spacing {
     prove every position in blocks.start..end { blocks.selects(position) } by {
       joined_blocks(blocks, position)
     }

@@ -1,16 +1,22 @@
 type Small = Int where 0 <= it <= 9
-data SmallBlocks { start: Small, spacing: Small, block: Small, count: Small }
+type Stop = Int where 0 <= it <= 40
 
-fn SmallBlocks.pattern(self, length: Natural) -> Pattern? {
-  Pattern.of(Blocks { start: @start, spacing: @spacing, block: @block, count: @count }, length)
+data SmallBlocks { start: Small, spacing: Small, block: Small, count: Small?, stop: Stop? }
+  where count is not none or stop is not none
+
+fn SmallBlocks.blocks(self) -> Blocks {
+  Blocks { start: @start, spacing: @spacing, block: @block, count: @count, stop: @stop }
 }
+
+fn SmallBlocks.pattern(self, length: Natural) -> Pattern? { Pattern.of(@blocks(), length) }
 
 fn SmallBlocks.listed(self) -> Set<Int> {
   var positions = Set<Int>()
-  for i in 0..@count {
+  for i in 0..(@count else 100) {
     for offset in 0..@block { positions.add(@start + i * @spacing + offset) }
   }
 
+  if @stop is some(stop) { positions.retain(position => position < stop) }
   positions
 }
 
@@ -24,6 +30,28 @@ test "two patterns share what their listed positions do" (a: SmallBlocks, b: Sma
 
 test "a pattern is refused just when it leaves the axis" (blocks: SmallBlocks, length: Small) {
   expect (blocks.pattern(length) is none) == blocks.listed().any(position => position >= length)
+}
+
+test "the last position is the highest that's listed" (small: SmallBlocks) {
+  expect small.blocks().last() == small.listed().keys().max().map(position => i128(position))
+}
+
+test "a stop cuts a block short, or falls between two" {
+  blocks = Blocks { start: 1, spacing: 5, block: 3, stop: 8 }
+  expect blocks.last() == 7
+  expect Blocks { ..blocks, stop: 11 }.last() == 8
+  expect Blocks { ..blocks, stop: 12 }.last() == 11
+  expect Blocks { ..blocks, count: 1 }.last() == 3
+  expect Blocks { ..blocks, spacing: 0 }.last() == 3
+  expect Blocks { ..blocks, stop: 1 }.last() is none
+}
+
+test "a stop holds back the largest blocks" {
+  most = Int.max_value()
+  expect Pattern.of(Blocks { start: 0, spacing: 1, block: 1, stop: most }, most)
+    == Pattern.run(0, most)
+  expect Pattern.of(Blocks { start: 5, spacing: most, block: most, count: most, stop: most }, most)
+    == Pattern.run(5, most)
 }
 
 test "a pattern may reach the end of the longest axis, and no further" {

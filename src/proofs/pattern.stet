@@ -1,27 +1,27 @@
 part of pattern
 
 proof fn joined_blocks(blocks: Blocks, position: Int) {
-  require blocks.count >= 1, blocks.count == 1 or blocks.block >= blocks.spacing
+  require blocks.taken() >= 1, blocks.taken() == 1 or blocks.block >= blocks.spacing
   require blocks.start
     <= position
-    < blocks.start + (blocks.count - 1) * blocks.spacing + blocks.block
+    < blocks.start + (blocks.taken() - 1) * blocks.spacing + blocks.block
   claim blocks.selects(position)
 
-  if position < blocks.start + (blocks.count - 1) * blocks.spacing {
+  if position < blocks.start + (blocks.taken() - 1) * blocks.spacing {
     in_block(blocks, (position - blocks.start) / blocks.spacing, position)
   }
 }
 
 proof fn in_block(blocks: Blocks, i: Int, position: Int) {
-  require 0 <= i < blocks.count
+  require 0 <= i < blocks.taken()
   require 0 <= position - (blocks.start + i * blocks.spacing) < blocks.block
   claim blocks.selects(position)
 }
 
 proof fn separate_blocks(blocks: Blocks, pattern: Pattern, position: Int) {
   require pattern.cycle.start == blocks.start, pattern.cycle.spacing == blocks.spacing
-  require pattern.cycle.block == blocks.block, blocks.count >= 1
-  require pattern.end == blocks.start + (blocks.count - 1) * blocks.spacing + blocks.block
+  require pattern.cycle.block == blocks.block, blocks.taken() >= 1
+  require pattern.end == blocks.start + (blocks.taken() - 1) * blocks.spacing + blocks.block
   claim pattern.has(position) == blocks.selects(position)
 
   if pattern.has(position) {

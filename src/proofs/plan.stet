@@ -45,12 +45,10 @@ spec fn takes(listed: [Blocks], cell: [Int]) -> Bool {
 }
 
 spec fn is_idle(listed: [Blocks]) -> Bool {
-  any blocks in listed { blocks.count == 0 or blocks.block == 0 }
+  any blocks in listed { blocks.is_empty() }
 }
 
-spec fn last_cell(listed: [Blocks]) -> List<Int> {
-  listed.map(blocks => blocks.start + (blocks.count - 1) * blocks.spacing + blocks.block - 1)
-}
+spec fn last_cell(listed: [Blocks]) -> List<Int> { listed.map(blocks => blocks.last() else 0) }
 
 proof fn outside_on_one_axis(listed: [Blocks], shape: [Natural]) {
   require listed.size == shape.size
