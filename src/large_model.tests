@@ -10,14 +10,16 @@ import ./report
 data Progression { first: i128, stride: i128, last: i128 }
 
 // There's one for each block, or one for each position in a block, whichever makes fewer.
-fn progressions(axis: Axis) -> List<Progression> {
-  if axis.count == 0 { return [] }
-  last_start = axis.start + (axis.count - 1) * axis.spacing
+fn uncut_progressions(axis: Axis) -> List<Progression> {
+  // With no count, these are enough to pass the stop.
+  count = axis.count else ((axis.stop else panic("there's a count or a stop")) / axis.spacing + 1)
+  if count == 0 { return [] }
+  last_start = axis.start + i128(count - 1) * axis.spacing
   if axis.block >= axis.spacing {
     [Progression { first: axis.start, stride: 1, last: last_start + axis.block - 1 }]
-  } else if axis.count <= axis.block {
-    List.filled_by(axis.count, i => {
-      first = axis.start + i * axis.spacing
+  } else if count <= axis.block {
+    List.filled_by(count, i => {
+      first = axis.start + i128(i) * axis.spacing
       Progression { first, stride: 1, last: first + axis.block - 1 }
     })
   } else {
@@ -25,6 +27,11 @@ fn progressions(axis: Axis) -> List<Progression> {
       Progression { first: axis.start + offset, stride: axis.spacing, last: last_start + offset }
     })
   }
+}
+
+fn progressions(axis: Axis) -> List<Progression> {
+  stop = axis.stop else return uncut_progressions(axis)
+  uncut_progressions(axis).map(each => Progression { ..each, last: min(each.last, stop - 1) })
 }
 
 fn modulo(number: i128, divisor: i128) -> i128 { (number % divisor + divisor) % divisor }
@@ -85,6 +92,7 @@ fn Model.scaled(self, axes: [Axis]) -> List<Axis> {
     spacing: axes[at].spacing * @units[at],
     block: axes[at].block * @units[at],
     count: axes[at].count,
+    stop: axes[at].stop.map(stop => stop * @units[at]),
   })
 }
 
@@ -181,6 +189,21 @@ fn random_axis(edit rng: Rng, length: Int) -> Axis {
   }
 }
 
+// A third of the workers have a stop, and those with short blocks may then have no count.
+fn random_worker(edit rng: Rng, lengths: [Int]) -> List<Axis> {
+  var axes = lengths.map(length => random_axis(edit rng, length))
+  if rng.below(3) > 0 { return axes }
+
+  drops_count = axes.all(axis => axis.block <= 4) and rng.below(2) == 0
+  for at, length in lengths {
+    axes[at].stop = all_or_some(edit rng, length)
+    if rng.below(2) == 0 { axes[at].stop = rng.below(length) }
+    if drops_count { axes[at].count = none }
+  }
+
+  axes
+}
+
 // Random selections never fit together, so this deals the array out to some writers.
 fn dealt_writers(edit rng: Rng, lengths: [Int]) -> List<List<Axis>> {
   var writers: List<List<Axis>> = [[]]
@@ -206,12 +229,10 @@ fn checked_report(seed: u64) -> Text {
   lengths = units.map(unit => all_or_some(edit rng, Int.max_value() / unit))
   var writers = if rng.below(2) == 0 { dealt_writers(edit rng, lengths) } else { [] }
   if writers.size > 0 and rng.below(3) == 0 { _ = writers.remove(rng.below(writers.size)) }
-  for _ in 0..rng.below(4) {
-    writers.push(lengths.map(length => random_axis(edit rng, length)))
-  }
+  for _ in 0..rng.below(4) { writers.push(random_worker(edit rng, lengths)) }
 
   rng.shuffle(edit writers)
-  readers = List.filled_by(rng.below(3), _ => lengths.map(length => random_axis(edit rng, length)))
+  readers = List.filled_by(rng.below(3), _ => random_worker(edit rng, lengths))
 
   model = Model { units, writers }
   array = lengths.map(length => run(0, length))

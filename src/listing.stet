@@ -13,25 +13,41 @@ pub spec fn listed(words: [List<u8>], field: [u8], axis: Int) -> Natural? {
   number(try words.get(place_of(words, field) + 1 + axis))
 }
 
+// How many words a field takes up. One that's given has a number for each axis.
+pub spec fn words_for(words: [List<u8>], field: [u8], axes: Int) -> Int? {
+  if not words.has(field) { return 0 }
+  if every axis in 0..axes { listed(words, field, axis) is not none } { 1 + axes } else { none }
+}
+
+pub spec fn words_in_fields(words: [List<u8>], axes: Int) -> Int? {
+  (try words_for(words, "start", axes))
+    + (try words_for(words, "spacing", axes))
+    + (try words_for(words, "block", axes))
+    + (try words_for(words, "count", axes))
+    + (try words_for(words, "stop", axes))
+}
+
 pub spec fn blocks_on(words: [List<u8>], axis: Int) -> Blocks? {
+  count = listed(words, "count", axis)
+  stop = listed(words, "stop", axis)
+  if count is none and stop is none { return none }
   Blocks {
     start: try listed(words, "start", axis),
     spacing: try listed(words, "spacing", axis),
     block: try listed(words, "block", axis),
-    count: try listed(words, "count", axis),
+    count,
+    stop,
   }
 }
 
 pub spec fn is_idle(words: [List<u8>], axes: Int) -> Bool {
-  any axis in 0..axes {
-    listed(words, "count", axis) == 0 or listed(words, "block", axis) == 0
-  }
+  any axis in 0..axes { blocks_on(words, axis) is some(blocks) and blocks.is_empty() }
 }
 
-// `words` are those after a worker's name. They have the four fields, and nothing else. An idle
-// worker has no cell, so it has no position on any axis.
+// `words` are those after a worker's name. They have its fields, and nothing else. An idle worker
+// has no cell, so it has no position on any axis.
 pub spec fn describes(words: [List<u8>], axes: [Pattern]) -> Bool {
-  words.size == 4 * (1 + axes.size) and every axis, pattern in axes {
+  words_in_fields(words, axes.size) == words.size and every axis, pattern in axes {
     blocks_on(words, axis) is some(blocks) and every position: Int {
       pattern.has(position) == (blocks.selects(position) and not is_idle(words, axes.size))
     }

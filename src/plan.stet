@@ -27,7 +27,7 @@ pub data BadPlan { line_number: Int?, message: Text }
 
 type BadLine { message: Text }
 type Role = writer | reader
-type Field = start | spacing | block | count
+type Field = start | spacing | block | count | stop
 
 const byte_order_mark = "\u{feff}"
 
@@ -123,13 +123,18 @@ fn parse_selection(words: [Str], shape: [Natural]) -> Selection {
   starts = numbers_of(fields, :start, shape.size)
   spacings = numbers_of(fields, :spacing, shape.size)
   sizes = numbers_of(fields, :block, shape.size)
-  counts = numbers_of(fields, :count, shape.size)
+  counts = given_numbers(fields, :count, shape.size)
+  stops = given_numbers(fields, :stop, shape.size)
+  if counts is none and stops is none {
+    fail BadLine { message: "count is missing, and there's no stop" }
+  }
 
   listed = List.filled_by(shape.size, axis => Blocks {
     start: starts[axis],
     spacing: spacings[axis],
     block: sizes[axis],
-    count: counts[axis],
+    count: counts.map(numbers => numbers[axis]),
+    stop: stops.map(numbers => numbers[axis]),
   })
 
   prove every axis, blocks in listed { listing.blocks_on(words, axis) == blocks }
@@ -185,7 +190,9 @@ fn parse_fields(words: [Str]) -> Map<Field, List<Natural>> {
     } else if current is some(field) and word.get(0) is not some('a'..='z' | 'A'..='Z') {
       fields.get_or_insert(field, []).push(parse_number(word))
     } else {
-      fail BadLine { message: "expected start, spacing, block or count, but found \"{word}\"" }
+      fail BadLine {
+        message: "expected start, spacing, block, count or stop, but found \"{word}\"",
+      }
     }
   }
 
@@ -193,7 +200,12 @@ fn parse_fields(words: [Str]) -> Map<Field, List<Natural>> {
 }
 
 fn numbers_of(fields: Map<Field, List<Natural>>, field: Field, axes: Size) -> List<Natural> {
-  numbers = fields.get(field) else fail BadLine { message: "{field.name} is missing" }
+  given_numbers(fields, field, axes) else fail BadLine { message: "{field.name} is missing" }
+}
+
+// Returns none if the field is left out.
+fn given_numbers(fields: Map<Field, List<Natural>>, field: Field, axes: Size) -> List<Natural>? {
+  numbers = try fields.get(field)
   if numbers.size != axes {
     found = numbers.size.with_noun("number", "numbers")
     fail BadLine {

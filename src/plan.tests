@@ -55,9 +55,9 @@ test "a mistake in a worker is named" {
     == "3: the selection reaches position 10 on axis 0, whose length is 10"
   expect complaint_about("writer \u{1b}[2J") == "3: the name has a control character"
   expect complaint_about("writer b 0")
-    == `3: expected start, spacing, block or count, but found "0"`
+    == `3: expected start, spacing, block, count or stop, but found "0"`
   expect complaint_about("writer b start 0 stride 2")
-    == `3: expected start, spacing, block or count, but found "stride"`
+    == `3: expected start, spacing, block, count or stop, but found "stride"`
   expect complaint_about("writer b start 0 start 0") == "3: start is given twice"
   expect complaint_about("writer b start 0 spacing 1 count 1") == "3: block is missing"
   expect complaint_about("writer b start 0 0") == "3: start has 2 numbers, but the array has 1 axis"
@@ -111,6 +111,27 @@ test "an idle worker's line still has to be well formed" {
     == `2: expected a whole number from 0 to 9223372036854775807, but found "9223372036854775808"`
   expect complaint("{idle} start 0 50\nwriter idle start 0 0 spacing 1 1 block 10 10 count 1 1")
     == `3: there's already a writer named "idle"`
+}
+
+test "a worker needs a count or a stop, with a number for each axis" {
+  worker = "writer b start 0 spacing 1 block 1"
+  expect complaint_about(worker) == "3: count is missing, and there's no stop"
+  expect complaint_about("{worker} stop") == "3: stop has 0 numbers, but the array has 1 axis"
+  expect complaint_about("{worker} stop 5 count")
+    == "3: count has 0 numbers, but the array has 1 axis"
+  expect complaint_about("{worker} stop 5 stop 5") == "3: stop is given twice"
+}
+
+test "with a stop, only the cells that are really selected have to fit" {
+  outside = "3: the selection reaches position"
+  expect complaint_about("writer b start 0 spacing 4 block 2 stop 12") == "accepted"
+  expect complaint_about("writer b start 0 spacing 0 block 10 stop 99") == "accepted"
+  expect complaint_about("writer b start 0 spacing 4 block 2 stop 99 count 3") == "accepted"
+  expect complaint_about("writer b start 0 spacing 4 block 2 stop 13")
+    == "{outside} 12 on axis 0, whose length is 10"
+  expect complaint_about("writer b start 0 spacing 4 block 2 stop 16")
+    == "{outside} 13 on axis 0, whose length is 10"
+  expect complaint("array 5 5\nwriter a start 9 3 spacing 1 1 block 1 1 stop 99 3") == "accepted"
 }
 
 test "a damaged plan is read or refused, and never panics" (position: u16, new_byte: u8?) {

@@ -1,7 +1,7 @@
 // Writes plans for the tests that compare whole reports with a model.
 import random { Rng }
 
-pub data Axis { start: Int, spacing: Int, block: Int, count: Int }
+pub data Axis { start: Int, spacing: Int, block: Int, count: Int?, stop: Int? = none }
 
 // The writers are named w0, w1 and so on, and the readers r0, r1 and so on. The layout is random,
 // so every way of writing a valid plan has to be accepted.
@@ -30,8 +30,12 @@ fn worker_line(edit rng: Rng, worker: Text, axes: [Axis]) -> Text {
     "start {numbers(edit rng, axes.map(axis => axis.start))}",
     "spacing {numbers(edit rng, axes.map(axis => axis.spacing))}",
     "block {numbers(edit rng, axes.map(axis => axis.block))}",
-    "count {numbers(edit rng, axes.map(axis => axis.count))}",
   ]
+
+  counts = axes.filter_map(axis => axis.count)
+  if counts.size > 0 { fields.push("count {numbers(edit rng, counts)}") }
+  stops = axes.filter_map(axis => axis.stop)
+  if stops.size > 0 { fields.push("stop {numbers(edit rng, stops)}") }
 
   rng.shuffle(edit fields)
   fields.insert(0, worker)

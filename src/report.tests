@@ -4,13 +4,17 @@ import ./plan_text { Axis, plan_text }
 
 type Cells = Set<List<Int>>
 
+// A worker with no count needs fewer blocks than this to reach its stop.
+const past_every_stop = 40
+
 fn positions(axis: Axis) -> List<Int> {
   var found = List<Int>()
-  for i in 0..axis.count {
+  for i in 0..(axis.count else past_every_stop) {
     for offset in 0..axis.block { found.push(axis.start + i * axis.spacing + offset) }
   }
 
-  found
+  if axis.stop is some(stop) { found.retain(position => position < stop) }
+  Set.of(found).keys()
 }
 
 fn listed(axes: [Axis]) -> Cells {
@@ -123,8 +127,29 @@ fn random_axis(edit rng: Rng, length: Int) -> Axis {
   }
 }
 
+// A stop may lie before the start, within a block, between two or beyond the array.
+fn stopped_axis(edit rng: Rng, length: Int, has_count: Bool) -> Axis {
+  Axis {
+    start: rng.below(length + 1),
+    spacing: rng.below(8),
+    block: 1 + rng.below(4),
+    count: if has_count { rng.below(6) } else { none },
+    stop: rng.below(length + 5),
+  }
+}
+
+fn stopped_worker(edit rng: Rng, shape: [Int]) -> List<Axis> {
+  has_count = rng.below(2) == 0
+  shape.map(length => stopped_axis(edit rng, length, has_count))
+}
+
 // A few workers are idle, and those may reach outside the array.
 fn random_worker(edit rng: Rng, shape: [Int]) -> List<Axis> {
+  if rng.below(3) == 0 {
+    stopped = stopped_worker(edit rng, shape)
+    if every_cell(shape).has_all(listed(stopped)) { return stopped }
+  }
+
   if rng.below(10) > 0 { return shape.map(length => random_axis(edit rng, length)) }
 
   var axes = shape.map(length => random_axis(edit rng, 3 * length))
@@ -136,14 +161,23 @@ fn random_worker(edit rng: Rng, shape: [Int]) -> List<Axis> {
 // Random selections almost never fit together, so this deals the array out to some writers.
 fn dealt_writers(edit rng: Rng, shape: [Int]) -> List<List<Axis>> {
   var writers: List<List<Axis>> = [[]]
+  is_ragged = rng.below(2) == 0
   for length in shape {
-    block = if length % 2 == 0 { 1 + rng.below(2) } else { 1 }
+    block = if is_ragged {
+      1 + rng.below(4)
+    } else if length % 2 == 0 {
+      1 + rng.below(2)
+    } else {
+      1
+    }
+
     hands = 1 + rng.below(3)
     dealt = List.filled_by(hands, hand => Axis {
       start: hand * block,
       spacing: hands * block,
       block,
-      count: (length / block - hand).ceil_div(hands),
+      count: if is_ragged { none } else { (length / block - hand).ceil_div(hands) },
+      stop: if is_ragged { length } else { none },
     })
 
     writers = writers.flat_map(axes => dealt.map(axis => axes + [axis]))
@@ -191,6 +225,12 @@ test "a worker is refused just when it selects a cell outside the array" (seed: 
     Axis { start: rng.below(6), spacing: rng.below(4), block: rng.below(3), count: rng.below(4) }
   })
 
+  expect_fit_decides(edit rng, shape, axes)
+  stopped = stopped_worker(edit rng, shape)
+  expect_fit_decides(edit rng, shape, stopped)
+}
+
+fn expect_fit_decides(edit rng: Rng, shape: [Int], axes: [Axis]) {
   input = if rng.below(2) == 0 {
     plan_text(edit rng, shape, [axes], [])
   } else {

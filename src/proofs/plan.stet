@@ -10,6 +10,7 @@ spec fn are_fields_of(fields: Map<Field, List<Natural>>, words: [Str], done: Int
         + words_used(fields, :spacing)
         + words_used(fields, :block)
         + words_used(fields, :count)
+        + words_used(fields, :stop)
       == done
     and every field: Field {
       if fields.get(field) is some(numbers) {
