@@ -6,9 +6,12 @@ import ./remainders { divides_as, scales }
 
 pub type Natural = Int where it >= 0
 
+// A grid moves a start by the product of two Naturals, which can take it beyond any array.
+pub type Start = i128 where 0 <= it <= 1 << 126
+
 // One axis of a selection, as an engineer lists it. With no count, the blocks go on until the stop.
 pub data Blocks {
-  start: Natural,
+  start: Start,
   spacing: Natural,
   block: Natural,
   count: Natural? = none,
@@ -35,7 +38,7 @@ fn Blocks.taken(self) -> Natural {
   if @start >= stop { return 0 }
 
   // With a spacing of 0, the later blocks only repeat the first.
-  before_stop = if @spacing == 0 { 1 } else { (stop - @start).ceil_div(@spacing) }
+  before_stop = if @spacing == 0 { 1 } else { (stop - Int(@start)).ceil_div(@spacing) }
   if @count is some(count) { min(count, before_stop) } else { before_stop }
 }
 
@@ -72,19 +75,17 @@ pub fn Pattern.of(blocks: Blocks, length: Natural) -> Pattern? {
   last = blocks.last() else return Pattern.run(0, 0)
   if last >= length { return none }
 
+  start = Int(blocks.start)
   end = Int(last) + 1
   if blocks.taken() == 1 or blocks.block >= blocks.spacing {
-    prove every position in blocks.start..end { blocks.selects(position) } by {
+    prove every position in start..end { blocks.selects(position) } by {
       joined_blocks(blocks, position)
     }
 
-    return Pattern.run(blocks.start, end)
+    return Pattern.run(start, end)
   }
 
-  pattern = Pattern {
-    cycle: Cycle { start: blocks.start, spacing: blocks.spacing, block: blocks.block },
-    end,
-  }
+  pattern = Pattern { cycle: Cycle { start, spacing: blocks.spacing, block: blocks.block }, end }
 
   prove every position: Int { pattern.has(position) == blocks.selects(position) } by {
     separate_blocks(blocks, pattern, position)

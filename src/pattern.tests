@@ -64,8 +64,14 @@ test "a pattern may reach the end of the longest axis, and no further" {
   expect Pattern.of(Blocks { start: most, spacing: most, block: most, count: most }, most) is none
 }
 
-test "no blocks of any size make the arithmetic overflow" (a: Blocks, b: Blocks) {
-  first = Pattern.of(a, Int.max_value()) else return
-  second = Pattern.of(b, Int.max_value()) else return
+test "no blocks of any size make the arithmetic overflow" (
+  a: Blocks,
+  b: Blocks,
+  starts: (Natural, Natural),
+) {
+  // Most values of a Start are beyond every axis, so the pair that's compared gets smaller ones.
+  _ = Pattern.of(a, Int.max_value())
+  first = Pattern.of(Blocks { ..a, start: starts.0 }, Int.max_value()) else return
+  second = Pattern.of(Blocks { ..b, start: starts.1 }, Int.max_value()) else return
   expect (first.count_shared(second) == 0) == (first.first_shared(second) is none)
 }
