@@ -25,14 +25,34 @@ pub spec fn words_in_fields(words: [List<u8>], axes: Int) -> Int? {
     + (try words_for(words, "block", axes))
     + (try words_for(words, "count", axes))
     + (try words_for(words, "stop", axes))
+    + (try words_for(words, "grid", axes))
+    + (try words_for(words, "step", axes))
 }
 
-pub spec fn blocks_on(words: [List<u8>], axis: Int) -> Blocks? {
+// A line with no grid stands for one worker, like a grid of 1 on each axis.
+pub spec fn grid_size(words: [List<u8>], axis: Int) -> Int { listed(words, "grid", axis) else 1 }
+
+// The product of the grid's numbers, from `axis` on.
+pub spec fn members_from(words: [List<u8>], axis: Int, axes: Int) -> Int {
+  decreases axes - axis
+
+  if axis >= axes { 1 } else { grid_size(words, axis) * members_from(words, axis + 1, axes) }
+}
+
+// A member's number on an axis. The last axis changes fastest.
+pub spec fn number_on(words: [List<u8>], member: Int, axis: Int, axes: Int) -> Natural? {
+  stride = members_from(words, axis + 1, axes)
+  size = grid_size(words, axis)
+  if member < 0 or stride <= 0 or size <= 0 { none } else { member / stride % size }
+}
+
+// The blocks that a worker takes along an axis, if it has this number on it.
+pub spec fn blocks_on(words: [List<u8>], axis: Int, number: Natural) -> Blocks? {
   count = listed(words, "count", axis)
   stop = listed(words, "stop", axis)
   if count is none and stop is none { return none }
   Blocks {
-    start: try listed(words, "start", axis),
+    start: (try listed(words, "start", axis)) + number * (listed(words, "step", axis) else 0),
     spacing: try listed(words, "spacing", axis),
     block: try listed(words, "block", axis),
     count,
@@ -40,18 +60,45 @@ pub spec fn blocks_on(words: [List<u8>], axis: Int) -> Blocks? {
   }
 }
 
-pub spec fn is_idle(words: [List<u8>], axes: Int) -> Bool {
-  any axis in 0..axes { blocks_on(words, axis) is some(blocks) and blocks.is_empty() }
+pub spec fn is_idle(words: [List<u8>], place: [Natural]) -> Bool {
+  any axis, number in place {
+    blocks_on(words, axis, number) is some(blocks) and blocks.is_empty()
+  }
 }
 
-// `words` are those after a worker's name. They have its fields, and nothing else. An idle worker
-// has no cell, so it has no position on any axis.
-pub spec fn describes(words: [List<u8>], axes: [Pattern]) -> Bool {
-  words_in_fields(words, axes.size) == words.size and every axis, pattern in axes {
-    blocks_on(words, axis) is some(blocks) and every position: Int {
-      pattern.has(position) == (blocks.selects(position) and not is_idle(words, axes.size))
+// An idle worker has no cell, so it has no position on any axis.
+pub spec fn describes(words: [List<u8>], place: [Natural], axes: [Pattern]) -> Bool {
+  place.size == axes.size and every axis, pattern in axes {
+    blocks_on(words, axis, place[axis]) is some(blocks) and every position: Int {
+      pattern.has(position) == (blocks.selects(position) and not is_idle(words, place))
     }
   }
+}
+
+pub spec fn place_in_grid(words: [List<u8>], member: Int, axes: Int) -> List<Natural> {
+  range_list(0, axes).map(axis => number_on(words, member, axis, axes) else 0)
+}
+
+pub spec fn name_at(words: [List<u8>], name: [u8], place: [Natural]) -> List<u8> {
+  if not words.has("grid") { return name }
+  name + "[" + place.map(number => "{number}").join(",") + "]"
+}
+
+pub spec fn is_member(words: [List<u8>], name: [u8], place: [Natural], worker: Worker) -> Bool {
+  worker.name == name_at(words, name, place) and describes(words, place, worker.selection)
+}
+
+// After its role and its name, a worker's line has its fields, and nothing else.
+pub spec fn stands_for(line: [List<u8>], axes: Int, workers: [Worker]) -> Bool {
+  if line.size < 2 { return false }
+  words = line[2..]
+  words_in_fields(words, axes) == words.size
+    and words.has("grid") == words.has("step")
+    and workers.size == members_from(words, 0, axes)
+    and workers.size > 0
+    and every member, worker in workers {
+      is_member(words, line[1], place_in_grid(words, member, axes), worker)
+    }
 }
 
 // A line's words, up to any comment.
@@ -66,12 +113,16 @@ pub spec fn begins_with(words: [List<u8>], keyword: [u8]) -> Bool {
   words.size > 0 and words[0] == keyword
 }
 
-// There's a worker for each line that begins with `role`, in the same order, and no other.
-pub spec fn lists(lines: [List<List<u8>>], role: [u8], workers: [Worker]) -> Bool {
-  own = lines.filter(words => begins_with(words, role))
-  own.size == workers.size and every at, worker in workers {
-    own[at].size >= 2 and own[at][1] == worker.name and describes(own[at][2..], worker.selection)
-  }
+// The workers are those that the lines which begin with `role` stand for, in order, and no other.
+pub spec fn lists(lines: [List<List<u8>>], role: [u8], axes: Int, workers: [Worker]) -> Bool {
+  last = lines.last() else return workers.size == 0
+  earlier = lines[..lines.size - 1]
+  if not begins_with(last, role) { return lists(earlier, role, axes, workers) }
+  if last.size < 2 { return false }
+  first = workers.size - members_from(last[2..], 0, axes)
+  0 <= first <= workers.size
+    and lists(earlier, role, axes, workers[..first])
+    and stands_for(last, axes, workers[first..])
 }
 
 pub spec fn gives_shape(words: [List<u8>], shape: [Natural]) -> Bool {
@@ -83,7 +134,9 @@ pub spec fn spells(lines: [List<List<u8>>], plan: Plan) -> Bool {
   arrays = lines.filter(words => begins_with(words, "array"))
   arrays.size == 1
     and gives_shape(arrays[0], plan.shape)
-    and lists(lines, "writer", plan.writers)
-    and lists(lines, "reader", plan.readers)
-    and lines.count(words => words.size > 0) == 1 + plan.writers.size + plan.readers.size
+    and lists(lines, "writer", plan.shape.size, plan.writers)
+    and lists(lines, "reader", plan.shape.size, plan.readers)
+    and every words in lines {
+      words.size == 0 or words[0] == "array" or words[0] == "writer" or words[0] == "reader"
+    }
 }

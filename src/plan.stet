@@ -1,6 +1,7 @@
 // Reads a plan, which gives the array's shape and each worker's selection.
 part proofs/plan
 
+import ./grid { Grid, member_name }
 import ./listing
 import ./pattern { Blocks, Natural, Pattern }
 import ./selection { Selection, fits, is_inside }
@@ -27,8 +28,10 @@ pub data BadPlan { line_number: Int?, message: Text }
 
 type BadLine { message: Text }
 type Role = writer | reader
-type Field = start | spacing | block | count | stop
+type Field = start | spacing | block | count | stop | grid | step
+type Fields = Map<Field, List<Natural>>
 
+const max_members = 1_000_000
 const byte_order_mark = "\u{feff}"
 
 pub fn parse(input: [u8]) -> Plan {
@@ -49,7 +52,11 @@ pub fn parse(input: [u8]) -> Plan {
   take parser.plan else fail BadPlan { line_number: none, message: "the plan has no array line" }
 }
 
-type Parser { plan: Plan? = none, names: Set<(Role, Text)> = Set() }
+type Parser {
+  plan: Plan? = none,
+  names: Set<(Role, Text)> = Set(),
+  members_left: Natural = max_members,
+}
 
 fn Parser.read_line(edit self, line: [u8]) {
   claim if succeeds { adds_line(old @plan, @plan, listing.words_of(line)) }
@@ -63,7 +70,7 @@ fn Parser.read_line(edit self, line: [u8]) {
 
   role = Role.from_name(keyword)
     else fail BadLine { message: "expected array, writer or reader, but found \"{keyword}\"" }
-  @read_worker(role, words[1..])
+  @read_workers(role, words[1..])
 }
 
 // An editor or a terminal may start a new line at each of these, though a plan doesn't.
@@ -98,50 +105,78 @@ fn Parser.read_array(edit self, lengths: [Str]) {
   @plan = Plan { shape: lengths.map(word => parse_number(word)) }
 }
 
-fn Parser.read_worker(edit self, role: Role, words: [Str]) {
+fn Parser.read_workers(edit self, role: Role, words: [Str]) {
   edit plan = @plan else fail BadLine { message: "the array line has to come before the workers" }
   name = words.first() else fail BadLine { message: "the {role.name} needs a name" }
   if name.chars.any(c => c.is_unsafe_to_print()) {
     fail BadLine { message: "the name has a control character" }
   }
 
-  if not @names.add((role, copy name)) {
-    fail BadLine { message: "there's already a {role.name} named \"{name}\"" }
-  }
+  // A grid leaves its bare name free.
+  if not words[1..].has("grid") { reserve_name(edit @names, role, name) }
 
-  worker = Worker { name, selection: parse_selection(words[1..], plan.shape) }
-  match role {
-    :writer => plan.writers.push(worker)
-    :reader => plan.readers.push(worker)
+  fields = parse_fields(words[1..])
+  listed = blocks_of(fields, plan.shape.size)
+  edit workers = if role is :writer { plan.writers } else { plan.readers }
+  if grid_of(fields, plan.shape.size, @members_left) is some(grid) {
+    @members_left -= grid.members
+    for member in 0..grid.members {
+      place = grid.place(member)
+      own_name = member_name(name, place)
+      reserve_name(edit @names, role, own_name)
+      moved = List.filled_by(listed.size, axis => grid.moved(listed[axis], axis, place[axis]))
+      selection = selection_of(moved, plan.shape, own_name)
+      workers.push(Worker { name: own_name, selection })
+    }
+  } else {
+    workers.push(Worker { name, selection: selection_of(listed, plan.shape, none) })
   }
 }
 
-fn parse_selection(words: [Str], shape: [Natural]) -> Selection {
-  claim if succeeds { fits(result, shape) and listing.describes(words, result) }
+fn reserve_name(edit names: Set<(Role, Text)>, role: Role, name: Str) {
+  if not names.add((role, copy name)) {
+    fail BadLine { message: "there's already a {role.name} named \"{name}\"" }
+  }
+}
 
-  fields = parse_fields(words)
-  starts = numbers_of(fields, :start, shape.size)
-  spacings = numbers_of(fields, :spacing, shape.size)
-  sizes = numbers_of(fields, :block, shape.size)
-  counts = given_numbers(fields, :count, shape.size)
-  stops = given_numbers(fields, :stop, shape.size)
+fn blocks_of(fields: Fields, axes: Size) -> List<Blocks> {
+  starts = numbers_of(fields, :start, axes)
+  spacings = numbers_of(fields, :spacing, axes)
+  sizes = numbers_of(fields, :block, axes)
+  counts = given_numbers(fields, :count, axes)
+  stops = given_numbers(fields, :stop, axes)
   if counts is none and stops is none {
     fail BadLine { message: "count is missing, and there's no stop" }
   }
 
-  listed = List.filled_by(shape.size, axis => Blocks {
+  List.filled_by(axes, axis => Blocks {
     start: starts[axis],
     spacing: spacings[axis],
     block: sizes[axis],
     count: counts.map(numbers => numbers[axis]),
     stop: stops.map(numbers => numbers[axis]),
   })
-
-  prove every axis, blocks in listed { listing.blocks_on(words, axis) == blocks }
-  selection_of(listed, shape)
 }
 
-fn selection_of(listed: [Blocks], shape: [Natural]) -> Selection {
+// Returns none for a line that has neither a grid nor a step.
+fn grid_of(fields: Fields, axes: Size, members_left: Natural) -> Grid? {
+  if not fields.has(:grid) and not fields.has(:step) { return none }
+
+  sizes = numbers_of(fields, :grid, axes)
+  steps = numbers_of(fields, :step, axes)
+  if sizes.has(0) {
+    fail BadLine { message: "each of grid's numbers has to be at least 1" }
+  }
+
+  grid = Grid.of(sizes, steps, members_left) else fail BadLine {
+    message: "a plan's grids may have at most {max_members.with_commas()} members in all",
+  }
+
+  grid
+}
+
+// `member` names the worker in a refusal, if its line's number isn't enough.
+fn selection_of(listed: [Blocks], shape: [Natural], member: Str?) -> Selection {
   proved require listed.size == shape.size
   claim fails == reaches_outside(listed, shape)
   claim if succeeds {
@@ -162,8 +197,9 @@ fn selection_of(listed: [Blocks], shape: [Natural]) -> Selection {
     blocks = listed[axis]
     axes.push(Pattern.of(blocks, length) else {
       last = blocks.last() else panic("an empty pattern always fits")
+      subject = if member is some(name) { "the selection of {name}" } else { "the selection" }
       fail BadLine {
-        message: "the selection reaches position {last} on axis {axis}, whose length is {length}",
+        message: "{subject} reaches position {last} on axis {axis}, whose length is {length}",
       }
     })
   }
@@ -172,10 +208,10 @@ fn selection_of(listed: [Blocks], shape: [Natural]) -> Selection {
 }
 
 // Reads words such as "start 0 4 count 2 2", in which each field is followed by its numbers.
-fn parse_fields(words: [Str]) -> Map<Field, List<Natural>> {
+fn parse_fields(words: [Str]) -> Fields {
   claim if succeeds { are_fields_of(result, words, words.size) }
 
-  var fields = Map<Field, List<Natural>>(), current: Field? = none
+  var fields = Fields(), current: Field? = none
   for at, word in words {
     invariant are_fields_of(fields, words, at)
     invariant if current is some(field) {
@@ -191,7 +227,7 @@ fn parse_fields(words: [Str]) -> Map<Field, List<Natural>> {
       fields.get_or_insert(field, []).push(parse_number(word))
     } else {
       fail BadLine {
-        message: "expected start, spacing, block, count or stop, but found \"{word}\"",
+        message: "expected start, spacing, block, count, stop, grid or step, but found \"{word}\"",
       }
     }
   }
@@ -199,12 +235,12 @@ fn parse_fields(words: [Str]) -> Map<Field, List<Natural>> {
   fields
 }
 
-fn numbers_of(fields: Map<Field, List<Natural>>, field: Field, axes: Size) -> List<Natural> {
+fn numbers_of(fields: Fields, field: Field, axes: Size) -> List<Natural> {
   given_numbers(fields, field, axes) else fail BadLine { message: "{field.name} is missing" }
 }
 
 // Returns none if the field is left out.
-fn given_numbers(fields: Map<Field, List<Natural>>, field: Field, axes: Size) -> List<Natural>? {
+fn given_numbers(fields: Fields, field: Field, axes: Size) -> List<Natural>? {
   numbers = try fields.get(field)
   if numbers.size != axes {
     found = numbers.size.with_noun("number", "numbers")

@@ -55,9 +55,9 @@ test "a mistake in a worker is named" {
     == "3: the selection reaches position 10 on axis 0, whose length is 10"
   expect complaint_about("writer \u{1b}[2J") == "3: the name has a control character"
   expect complaint_about("writer b 0")
-    == `3: expected start, spacing, block, count or stop, but found "0"`
+    == `3: expected start, spacing, block, count, stop, grid or step, but found "0"`
   expect complaint_about("writer b start 0 stride 2")
-    == `3: expected start, spacing, block, count or stop, but found "stride"`
+    == `3: expected start, spacing, block, count, stop, grid or step, but found "stride"`
   expect complaint_about("writer b start 0 start 0") == "3: start is given twice"
   expect complaint_about("writer b start 0 spacing 1 count 1") == "3: block is missing"
   expect complaint_about("writer b start 0 0") == "3: start has 2 numbers, but the array has 1 axis"
@@ -132,6 +132,70 @@ test "with a stop, only the cells that are really selected have to fit" {
   expect complaint_about("writer b start 0 spacing 4 block 2 stop 16")
     == "{outside} 13 on axis 0, whose length is 10"
   expect complaint("array 5 5\nwriter a start 9 3 spacing 1 1 block 1 1 stop 99 3") == "accepted"
+}
+
+const one_cell = "start 0 spacing 1 block 1 count 1"
+
+test "a grid's members take its place among the workers" {
+  parsed = parse("""
+    array 9 9
+    writer w start 0 0 spacing 1 1 block 1 1 count 1 1
+    writer w grid 2 2 step 3 0 start 1 2 spacing 1 1 block 3 1 stop 6 3
+    writer z grid 1 1 step 5 5 start 0 0 spacing 1 1 block 1 1 count 1 1
+    """)
+
+  expect parsed.writers.map(writer => writer.name).join(" ")
+    == "w w[0,0] w[0,1] w[1,0] w[1,1] z[0,0]"
+  expect parsed.writers[3].selection == [Pattern.run(4, 6), Pattern.run(2, 3)]
+}
+
+test "a mistake in a grid is named" {
+  worker = "writer w {one_cell}"
+  expect complaint_about("{worker} grid 2") == "3: step is missing"
+  expect complaint_about("{worker} step 2") == "3: grid is missing"
+  expect complaint_about("{worker} grid 2 grid 2") == "3: grid is given twice"
+  expect complaint_about("{worker} grid 2 step 1 1")
+    == "3: step has 2 numbers, but the array has 1 axis"
+  expect complaint_about("{worker} grid 0 step 1")
+    == "3: each of grid's numbers has to be at least 1"
+  expect complaint_about("{worker} grid 9 step 3")
+    == "3: the selection of w[4] reaches position 12 on axis 0, whose length is 10"
+}
+
+test "a member needs a name of its own, and its grid doesn't" {
+  pair = "grid 2 step 0 {one_cell}"
+  expect complaint_about("writer a {pair}") == "accepted"
+  expect complaint_about("writer w {pair}\nwriter w {one_cell}\nreader w {pair}") == "accepted"
+  expect complaint_about("writer w {pair}\nwriter w[2] {one_cell}") == "accepted"
+  expect complaint_about("writer grid {one_cell}\nwriter grid {one_cell}")
+    == `4: there's already a writer named "grid"`
+  expect complaint_about("writer w {pair}\nwriter w[1] {one_cell}")
+    == `4: there's already a writer named "w[1]"`
+  expect complaint_about("reader w {pair}\nreader w {pair}")
+    == `4: there's already a reader named "w[0]"`
+}
+
+test "a member's start may work out above 2^63 - 1" {
+  most = Int.max_value()
+  far = "array 5 5\nwriter w grid 3 1 step {most} 0 start 4 0 spacing 1 1 block 1 1"
+  expect complaint("{far} stop 5 5") == "accepted"
+  expect complaint("{far} count 1 0") == "accepted"
+  expect complaint("{far} count 1 1")
+    == "2: the selection of w[1,0] reaches position 9223372036854775811 on axis 0, whose length is 5"
+}
+
+test "the line that passes the limit is refused before any of its members" {
+  too_many = "a plan's grids may have at most 1,000,000 members in all"
+  size = each(1_000_001, Int.max_value())
+  expect complaint_about("reader r grid {size} step 99 {one_cell}") == "3: {too_many}"
+  expect complaint_about(
+    "writer w grid 2 step 0 {one_cell}\nreader r grid 999_999 step 99 {one_cell}"
+  ) == "4: {too_many}"
+
+  // This one is just within the limit, so it's refused for its second member.
+  expect complaint_about(
+    "writer w grid 2 step 0 {one_cell}\nreader r grid 999_998 step 99 {one_cell}"
+  ) == "4: the selection of r[1] reaches position 99 on axis 0, whose length is 10"
 }
 
 test "a damaged plan is read or refused, and never panics" (position: u16, new_byte: u8?) {

@@ -1,16 +1,18 @@
 part of plan
 
-spec fn words_used(fields: Map<Field, List<Natural>>, field: Field) -> Int {
+spec fn words_used(fields: Fields, field: Field) -> Int {
   if fields.get(field) is some(numbers) { 1 + numbers.size } else { 0 }
 }
 
 // `fields` has what the first `done` words say.
-spec fn are_fields_of(fields: Map<Field, List<Natural>>, words: [Str], done: Int) -> Bool {
+spec fn are_fields_of(fields: Fields, words: [Str], done: Int) -> Bool {
   words_used(fields, :start)
         + words_used(fields, :spacing)
         + words_used(fields, :block)
         + words_used(fields, :count)
         + words_used(fields, :stop)
+        + words_used(fields, :grid)
+        + words_used(fields, :step)
       == done
     and every field: Field {
       if fields.get(field) is some(numbers) {
@@ -72,12 +74,10 @@ spec fn has_read(so_far: Plan?, lines: [List<List<u8>>]) -> Bool {
   }
 }
 
-spec fn adds_worker(before: [Worker], after: [Worker], words: [List<u8>]) -> Bool {
-  after.size == before.size + 1
+spec fn adds_workers(before: [Worker], after: [Worker], words: [List<u8>], axes: Int) -> Bool {
+  after.size >= before.size
     and after[..before.size] == before
-    and words.size >= 2
-    and words[1] == after[before.size].name
-    and listing.describes(words[2..], after[before.size].selection)
+    and listing.stands_for(words, axes, after[before.size..])
 }
 
 spec fn adds_line(before: Plan?, after: Plan?, words: [List<u8>]) -> Bool {
@@ -90,10 +90,11 @@ spec fn adds_line(before: Plan?, after: Plan?, words: [List<u8>]) -> Bool {
       and plan.readers.size == 0
   plan.shape == earlier.shape
     and if words[0] == "writer" {
-      adds_worker(earlier.writers, plan.writers, words) and plan.readers == earlier.readers
+      adds_workers(earlier.writers, plan.writers, words, plan.shape.size)
+        and plan.readers == earlier.readers
     } else {
       words[0] == "reader"
-        and adds_worker(earlier.readers, plan.readers, words)
+        and adds_workers(earlier.readers, plan.readers, words, plan.shape.size)
         and plan.writers == earlier.writers
     }
 }
