@@ -25,7 +25,8 @@ pub fn plan_text(
   if rng.below(2) == 0 { text } else { text.trim_end() }
 }
 
-fn worker_line(edit rng: Rng, worker: Text, axes: [Axis]) -> Text {
+// `extra` has any further fields, such as a grid's.
+pub fn worker_line(edit rng: Rng, worker: Text, axes: [Axis], extra: List<Text> = []) -> Text {
   var fields: List<Text> = [
     "start {numbers(edit rng, axes.map(axis => axis.start))}",
     "spacing {numbers(edit rng, axes.map(axis => axis.spacing))}",
@@ -37,12 +38,13 @@ fn worker_line(edit rng: Rng, worker: Text, axes: [Axis]) -> Text {
   stops = axes.filter_map(axis => axis.stop)
   if stops.size > 0 { fields.push("stop {numbers(edit rng, stops)}") }
 
+  fields += extra
   rng.shuffle(edit fields)
   fields.insert(0, worker)
   line(edit rng, fields)
 }
 
-fn numbers(edit rng: Rng, values: [Int]) -> Text {
+pub fn numbers(edit rng: Rng, values: [Int]) -> Text {
   values
     .map(value => match rng.below(4) {
       0 => value.with_commas().replace(",", "_")
