@@ -1,4 +1,6 @@
 // The members of a grid, which is a line that stands for a worker at each of its places.
+part proofs/grid
+
 import ./pattern { Blocks, Natural }
 import ./selection { array_size }
 
@@ -18,18 +20,33 @@ pub fn Grid.of(sizes: [Natural], steps: [Natural], most: Natural) -> Grid? {
   claim if result is some(grid) { grid.sizes == sizes and grid.steps == steps }
 
   var members = 1
-  for size in reverse sizes { members = try members.checked_mul(size) }
+  for axis in reverse 0..sizes.size {
+    invariant members == array_size(sizes[axis..])
+
+    proof only_grows(sizes, axis)
+    members = try members.checked_mul(sizes[axis])
+  }
 
   if members > most { return none }
   Grid { sizes, steps, members }
 }
 
+pub spec fn Grid.is_place_of(self, place: [Natural], member: Natural) -> Bool {
+  place.size == @sizes.size and every axis, size in @sizes {
+    array_size(@sizes[axis + 1..]) > 0
+      and place[axis] == member / array_size(@sizes[axis + 1..]) % size
+  }
+}
+
 // Returns a member's number on each axis. The last axis changes fastest.
 pub fn Grid.place(self, member: Natural) -> List<Natural> {
   proved require member < @members
+  claim @is_place_of(result, member)
 
   var place = List<Natural>(), stride = @members
-  for size in @sizes {
+  for axis, size in @sizes {
+    invariant stride == array_size(@sizes[axis..]) and stride > 0
+
     stride /= size
     place.push(member / stride % size)
   }

@@ -84,21 +84,21 @@ pub spec fn name_at(words: [List<u8>], name: [u8], place: [Natural]) -> List<u8>
   name + "[" + place.map(number => "{number}").join(",") + "]"
 }
 
-pub spec fn is_member(words: [List<u8>], name: [u8], place: [Natural], worker: Worker) -> Bool {
-  worker.name == name_at(words, name, place) and describes(words, place, worker.selection)
+// The workers are the line's first members, in order.
+pub spec fn are_members(name: [u8], words: [List<u8>], axes: Int, workers: [Worker]) -> Bool {
+  every member, worker in workers {
+    worker.name == name_at(words, name, place_in_grid(words, member, axes))
+      and describes(words, place_in_grid(words, member, axes), worker.selection)
+  }
 }
 
-// After its role and its name, a worker's line has its fields, and nothing else.
-pub spec fn stands_for(line: [List<u8>], axes: Int, workers: [Worker]) -> Bool {
-  if line.size < 2 { return false }
-  words = line[2..]
+// `words` are those after the name on a line. They have its fields, and nothing else.
+pub spec fn stands_for(name: [u8], words: [List<u8>], axes: Int, workers: [Worker]) -> Bool {
   words_in_fields(words, axes) == words.size
     and words.has("grid") == words.has("step")
     and workers.size == members_from(words, 0, axes)
     and workers.size > 0
-    and every member, worker in workers {
-      is_member(words, line[1], place_in_grid(words, member, axes), worker)
-    }
+    and are_members(name, words, axes, workers)
 }
 
 // A line's words, up to any comment.
@@ -122,7 +122,7 @@ pub spec fn lists(lines: [List<List<u8>>], role: [u8], axes: Int, workers: [Work
   first = workers.size - members_from(last[2..], 0, axes)
   0 <= first <= workers.size
     and lists(earlier, role, axes, workers[..first])
-    and stands_for(last, axes, workers[first..])
+    and stands_for(last[1], last[2..], axes, workers[first..])
 }
 
 pub spec fn gives_shape(words: [List<u8>], shape: [Natural]) -> Bool {

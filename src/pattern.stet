@@ -44,15 +44,20 @@ fn Blocks.taken(self) -> Natural {
 
 // Returns the highest position that's selected, or none if nothing is.
 pub fn Blocks.last(self) -> i128? {
+  claim (result is none) == @is_empty()
   claim if result is some(last) { @selects(last) }
-  claim every position: Int {
+  claim every position: i128 {
     if @selects(position) { result is some(last) and position <= last }
+  } by {
+    before_uncut_end(self, position)
   }
 
   taken = @taken()
   if taken == 0 or @block == 0 { return none }
   end = @start + i128(taken - 1) * @spacing + @block
-  if @stop is some(stop) { min(end, stop) - 1 } else { end - 1 }
+  last = if @stop is some(stop) { min(end, stop) - 1 } else { end - 1 }
+  proof in_block(self, taken - 1, last)
+  last
 }
 
 // The same positions in a standard form, in which no two blocks overlap.
@@ -71,6 +76,9 @@ pub fn Pattern.of(blocks: Blocks, length: Natural) -> Pattern? {
     pattern.end <= length
       and every position: Int { pattern.has(position) == blocks.selects(position) }
   }
+
+  // Nothing is taken at or past the stop.
+  claim if result is some(pattern) and blocks.stop is some(stop) { pattern.end <= stop }
 
   last = blocks.last() else return Pattern.run(0, 0)
   if last >= length { return none }

@@ -1,10 +1,10 @@
 // Reads a plan, which gives the array's shape and each worker's selection.
-part proofs/plan
+part proofs/plan, proofs/members
 
 import ./grid { Grid, member_name }
 import ./listing
 import ./pattern { Blocks, Natural, Pattern }
-import ./selection { Selection, fits, is_inside }
+import ./selection { Selection, array_size, fits, is_inside }
 
 pub data Worker { name: Text, selection: Selection }
 
@@ -52,11 +52,7 @@ pub fn parse(input: [u8]) -> Plan {
   take parser.plan else fail BadPlan { line_number: none, message: "the plan has no array line" }
 }
 
-type Parser {
-  plan: Plan? = none,
-  names: Set<(Role, Text)> = Set(),
-  members_left: Natural = max_members,
-}
+type Parser { plan: Plan? = none, roster: Roster = Roster {} }
 
 fn Parser.read_line(edit self, line: [u8]) {
   claim if succeeds { adds_line(old @plan, @plan, listing.words_of(line)) }
@@ -112,34 +108,65 @@ fn Parser.read_workers(edit self, role: Role, words: [Str]) {
     fail BadLine { message: "the name has a control character" }
   }
 
-  // A grid leaves its bare name free.
-  if not words[1..].has("grid") { reserve_name(edit @names, role, name) }
-
-  fields = parse_fields(words[1..])
-  listed = blocks_of(fields, plan.shape.size)
-  edit workers = if role is :writer { plan.writers } else { plan.readers }
-  if grid_of(fields, plan.shape.size, @members_left) is some(grid) {
-    @members_left -= grid.members
-    for member in 0..grid.members {
-      place = grid.place(member)
-      own_name = member_name(name, place)
-      reserve_name(edit @names, role, own_name)
-      moved = List.filled_by(listed.size, axis => grid.moved(listed[axis], axis, place[axis]))
-      selection = selection_of(moved, plan.shape, own_name)
-      workers.push(Worker { name: own_name, selection })
-    }
-  } else {
-    workers.push(Worker { name, selection: selection_of(listed, plan.shape, none) })
+  workers = @roster.enroll(role, name, words[1..], plan.shape)
+  match role {
+    :writer => plan.writers.append(workers)
+    :reader => plan.readers.append(workers)
   }
 }
 
-fn reserve_name(edit names: Set<(Role, Text)>, role: Role, name: Str) {
-  if not names.add((role, copy name)) {
+// The names that are taken, and how many more members the plan's grids may have.
+type Roster { names: Set<(Role, Text)> = Set(), members_left: Natural = max_members }
+
+// Returns the workers that a line stands for. `words` are those after its name.
+fn Roster.enroll(edit self, role: Role, name: Str, words: [Str], shape: [Natural]) -> List<Worker> {
+  claim if succeeds {
+    all_fit(result, shape) and listing.stands_for(name, words, shape.size, result)
+  }
+
+  // A grid leaves its bare name free.
+  if not words.has("grid") { @reserve(role, name) }
+
+  fields = parse_fields(words)
+  listed = blocks_of(fields, shape.size)
+  found = grid_of(fields, shape.size, @members_left)
+  proof fields_are_listed(fields, words, listed, found)
+  grid = found else {
+    worker = Worker { name, selection: selection_of(listed, shape, none) }
+    proof lone_worker(name, words, listed, worker)
+    return [worker]
+  }
+
+  @members_left -= grid.members
+  proof members_by_axes(words, grid, 0)
+  var workers = List<Worker>()
+  for member in 0..grid.members {
+    invariant workers.size == member and all_fit(workers, shape)
+    invariant listing.are_members(name, words, shape.size, workers)
+
+    place = grid.place(member)
+    own_name = member_name(name, place)
+    @reserve(role, own_name)
+    moved = List.filled_by(listed.size, axis => grid.moved(listed[axis], axis, place[axis]))
+    worker = Worker { name: own_name, selection: selection_of(moved, shape, own_name) }
+    proof place_is_listed(words, grid, member, place)
+    proof moved_is_listed(words, listed, grid, place, moved)
+    proof described(words, place, moved, worker.selection)
+    workers.push(worker)
+  }
+
+  workers
+}
+
+fn Roster.reserve(edit self, role: Role, name: Str) {
+  if not @names.add((role, copy name)) {
     fail BadLine { message: "there's already a {role.name} named \"{name}\"" }
   }
 }
 
 fn blocks_of(fields: Fields, axes: Size) -> List<Blocks> {
+  claim if succeeds { result.size == axes and gives_blocks(fields, result) }
+
   starts = numbers_of(fields, :start, axes)
   spacings = numbers_of(fields, :spacing, axes)
   sizes = numbers_of(fields, :block, axes)
@@ -160,6 +187,9 @@ fn blocks_of(fields: Fields, axes: Size) -> List<Blocks> {
 
 // Returns none for a line that has neither a grid nor a step.
 fn grid_of(fields: Fields, axes: Size, members_left: Natural) -> Grid? {
+  claim if succeeds { gives_grid(fields, axes, result) }
+  claim if succeeds and result is some(grid) { grid.members <= members_left }
+
   if not fields.has(:grid) and not fields.has(:step) { return none }
 
   sizes = numbers_of(fields, :grid, axes)
@@ -179,13 +209,7 @@ fn grid_of(fields: Fields, axes: Size, members_left: Natural) -> Grid? {
 fn selection_of(listed: [Blocks], shape: [Natural], member: Str?) -> Selection {
   proved require listed.size == shape.size
   claim fails == reaches_outside(listed, shape)
-  claim if succeeds {
-    fits(result, shape) and every axis, blocks in listed {
-      every position: Int {
-        result[axis].has(position) == (blocks.selects(position) and not is_idle(listed))
-      }
-    }
-  }
+  claim if succeeds { fits(result, shape) and follows(result, listed) }
 
   proof outside_on_one_axis(listed, shape)
 
@@ -210,21 +234,26 @@ fn selection_of(listed: [Blocks], shape: [Natural], member: Str?) -> Selection {
 // Reads words such as "start 0 4 count 2 2", in which each field is followed by its numbers.
 fn parse_fields(words: [Str]) -> Fields {
   claim if succeeds { are_fields_of(result, words, words.size) }
+  claim if succeeds { all_words_used(result) == words.size }
 
   var fields = Fields(), current: Field? = none
   for at, word in words {
     invariant are_fields_of(fields, words, at)
+    invariant all_words_used(fields) == at
     invariant if current is some(field) {
       fields.get(field) is some(numbers)
         and listing.place_of(words, field.name) + 1 + numbers.size == at
     }
 
+    spec before = fields
     if Field.from_name(word) is some(field) {
       if fields.has(field) { fail BadLine { message: "{field.name} is given twice" } }
       fields[field] = []
       current = field
+      proof one_more_word(before, fields, field)
     } else if current is some(field) and word.get(0) is not some('a'..='z' | 'A'..='Z') {
       fields.get_or_insert(field, []).push(parse_number(word))
+      proof one_more_word(before, fields, field)
     } else {
       fail BadLine {
         message: "expected start, spacing, block, count, stop, grid or step, but found \"{word}\"",

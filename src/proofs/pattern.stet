@@ -1,19 +1,28 @@
 part of pattern
 
+// Where the last block that's taken would end, if no stop cut it short.
+spec fn Blocks.uncut_end(self) -> Int { @start + (@taken() - 1) * @spacing + @block }
+
+proof fn before_uncut_end(blocks: Blocks, position: Int) {
+  claim if blocks.selects(position) {
+    blocks.taken() >= 1 and blocks.start <= position < blocks.uncut_end()
+  }
+}
+
 proof fn joined_blocks(blocks: Blocks, position: Int) {
   require blocks.taken() >= 1, blocks.taken() == 1 or blocks.block >= blocks.spacing
-  require blocks.start
-    <= position
-    < blocks.start + (blocks.taken() - 1) * blocks.spacing + blocks.block
+  require blocks.start <= position < blocks.uncut_end(), is_under(position, blocks.stop)
   claim blocks.selects(position)
 
   if position < blocks.start + (blocks.taken() - 1) * blocks.spacing {
     in_block(blocks, (position - blocks.start) / blocks.spacing, position)
+  } else {
+    in_block(blocks, blocks.taken() - 1, position)
   }
 }
 
 proof fn in_block(blocks: Blocks, i: Int, position: Int) {
-  require 0 <= i < blocks.taken()
+  require 0 <= i < blocks.taken(), is_under(position, blocks.stop)
   require 0 <= position - (blocks.start + i * blocks.spacing) < blocks.block
   claim blocks.selects(position)
 }
@@ -21,9 +30,10 @@ proof fn in_block(blocks: Blocks, i: Int, position: Int) {
 proof fn separate_blocks(blocks: Blocks, pattern: Pattern, position: Int) {
   require pattern.cycle.start == blocks.start, pattern.cycle.spacing == blocks.spacing
   require pattern.cycle.block == blocks.block, blocks.taken() >= 1
-  require pattern.end == blocks.start + (blocks.taken() - 1) * blocks.spacing + blocks.block
+  require pattern.end == min(blocks.uncut_end(), blocks.stop else blocks.uncut_end())
   claim pattern.has(position) == blocks.selects(position)
 
+  before_uncut_end(blocks, position)
   if pattern.has(position) {
     in_block(blocks, (position - blocks.start) / blocks.spacing, position)
   }

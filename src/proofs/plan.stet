@@ -4,23 +4,32 @@ spec fn words_used(fields: Fields, field: Field) -> Int {
   if fields.get(field) is some(numbers) { 1 + numbers.size } else { 0 }
 }
 
+spec fn all_words_used(fields: Fields) -> Int {
+  words_used(fields, :start)
+    + words_used(fields, :spacing)
+    + words_used(fields, :block)
+    + words_used(fields, :count)
+    + words_used(fields, :stop)
+    + words_used(fields, :grid)
+    + words_used(fields, :step)
+}
+
+proof fn one_more_word(before: Fields, after: Fields, field: Field) {
+  require words_used(after, field) == words_used(before, field) + 1
+  require every other: Field { other == field or after.get(other) == before.get(other) }
+  claim all_words_used(after) == all_words_used(before) + 1
+}
+
 // `fields` has what the first `done` words say.
 spec fn are_fields_of(fields: Fields, words: [Str], done: Int) -> Bool {
-  words_used(fields, :start)
-        + words_used(fields, :spacing)
-        + words_used(fields, :block)
-        + words_used(fields, :count)
-        + words_used(fields, :stop)
-        + words_used(fields, :grid)
-        + words_used(fields, :step)
-      == done
-    and every field: Field {
-      if fields.get(field) is some(numbers) {
-        every axis, number in numbers { number == listing.listed(words, field.name, axis) }
-      } else {
-        listing.place_of(words, field.name) >= done
-      }
+  every field: Field {
+    if fields.get(field) is some(numbers) {
+      listing.place_of(words, field.name) < done
+        and every axis, number in numbers { number == listing.listed(words, field.name, axis) }
+    } else {
+      listing.place_of(words, field.name) >= done
     }
+  }
 }
 
 proof fn without_underscores(word: [u8]) {
@@ -77,7 +86,8 @@ spec fn has_read(so_far: Plan?, lines: [List<List<u8>>]) -> Bool {
 spec fn adds_workers(before: [Worker], after: [Worker], words: [List<u8>], axes: Int) -> Bool {
   after.size >= before.size
     and after[..before.size] == before
-    and listing.stands_for(words, axes, after[before.size..])
+    and words.size >= 2
+    and listing.stands_for(words[1], words[2..], axes, after[before.size..])
 }
 
 spec fn adds_line(before: Plan?, after: Plan?, words: [List<u8>]) -> Bool {
