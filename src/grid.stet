@@ -2,7 +2,8 @@
 part proofs/grid
 
 import ./pattern { Blocks, Natural }
-import ./selection { array_size }
+import ./remainders
+import ./selection { array_size, is_inside }
 
 // `sizes` and `steps` have a number for each axis.
 pub type Grid {
@@ -38,16 +39,32 @@ pub spec fn Grid.is_place_of(self, place: [Natural], member: Natural) -> Bool {
   }
 }
 
+// How many members come before the first whose place begins with these numbers.
+spec fn members_before(sizes: [Natural], place: [Natural]) -> Int {
+  number = place.last() else return 0
+  if place.size > sizes.size { return 0 }
+  members_before(sizes, place[..place.size - 1]) + number * array_size(sizes[place.size..])
+}
+
 // Returns a member's number on each axis. The last axis changes fastest.
 pub fn Grid.place(self, member: Natural) -> List<Natural> {
   proved require member < @members
   claim @is_place_of(result, member)
 
+  // No member is outside the grid, and its place tells which it is, so no two have the same one.
+  claim is_inside(@sizes, result) and members_before(@sizes, result) == member
+
   var place = List<Natural>(), stride = @members
   for axis, size in @sizes {
     invariant stride == array_size(@sizes[axis..]) and stride > 0
+    invariant place.size == axis and members_before(@sizes, place) == member - member % stride
+    invariant every earlier, number in place {
+      array_size(@sizes[earlier + 1..]) > 0
+        and number == member / array_size(@sizes[earlier + 1..]) % @sizes[earlier]
+    }
 
     stride /= size
+    proof next_digit(member, stride, size)
     place.push(member / stride % size)
   }
 

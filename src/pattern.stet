@@ -34,6 +34,8 @@ spec fn is_under(number: Int, limit: Natural?) -> Bool {
 
 // Returns how many blocks are taken, in whole or in part.
 fn Blocks.taken(self) -> Natural {
+  claim never panics
+
   stop = @stop else return @count else panic("blocks have a count or a stop")
   if @start >= stop { return 0 }
 

@@ -7,3 +7,11 @@ proof fn only_grows(sizes: [Natural], axis: Int) {
 
   if sizes.size > 0 { only_grows(sizes[1..], max(axis - 1, 0)) }
 }
+
+proof fn next_digit(member: Int, stride: Int, size: Int) {
+  require member >= 0, stride > 0, size > 0
+  claim member % (size * stride) == member / stride % size * stride + member % stride
+
+  rest = member / stride % size * stride + member % stride
+  remainders.divides_as(member, size * stride, member / stride / size, rest)
+}
