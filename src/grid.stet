@@ -2,7 +2,6 @@
 part proofs/grid
 
 import ./pattern { Blocks, Natural }
-import ./remainders
 import ./selection { array_size, is_inside }
 
 // `sizes` and `steps` have a number for each axis.

@@ -50,8 +50,6 @@ pub fn Blocks.last(self) -> i128? {
   claim if result is some(last) { @selects(last) }
   claim every position: i128 {
     if @selects(position) { result is some(last) and position <= last }
-  } by {
-    before_uncut_end(self, position)
   }
 
   taken = @taken()

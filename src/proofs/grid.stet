@@ -11,7 +11,4 @@ proof fn only_grows(sizes: [Natural], axis: Int) {
 proof fn next_digit(member: Int, stride: Int, size: Int) {
   require member >= 0, stride > 0, size > 0
   claim member % (size * stride) == member / stride % size * stride + member % stride
-
-  rest = member / stride % size * stride + member % stride
-  remainders.divides_as(member, size * stride, member / stride / size, rest)
 }

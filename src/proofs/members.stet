@@ -84,8 +84,6 @@ spec fn lists_at(words: [List<u8>], place: [Natural], listed: [Blocks]) -> Bool 
 proof fn described(words: [List<u8>], place: [Natural], listed: [Blocks], axes: [Pattern]) {
   require lists_at(words, place, listed), follows(axes, listed)
   claim listing.describes(words, place, axes)
-
-  prove listing.is_idle(words, place) == is_idle(listed)
 }
 
 proof fn one_member(words: [List<u8>], axis: Int, axes: Int) {
@@ -104,7 +102,6 @@ proof fn lone_worker(name: [u8], words: [List<u8>], listed: [Blocks], worker: Wo
 
   one_member(words, 0, listed.size)
   place = listing.place_in_grid(words, 0, listed.size)
-  prove every number in place { number == 0 }
   described(words, place, listed, worker.selection)
 }
 

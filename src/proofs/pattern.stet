@@ -3,12 +3,6 @@ part of pattern
 // Where the last block that's taken would end, if no stop cut it short.
 spec fn Blocks.uncut_end(self) -> Int { @start + (@taken() - 1) * @spacing + @block }
 
-proof fn before_uncut_end(blocks: Blocks, position: Int) {
-  claim if blocks.selects(position) {
-    blocks.taken() >= 1 and blocks.start <= position < blocks.uncut_end()
-  }
-}
-
 proof fn joined_blocks(blocks: Blocks, position: Int) {
   require blocks.taken() >= 1, blocks.taken() == 1 or blocks.block >= blocks.spacing
   require blocks.start <= position < blocks.uncut_end(), is_under(position, blocks.stop)
@@ -33,7 +27,6 @@ proof fn separate_blocks(blocks: Blocks, pattern: Pattern, position: Int) {
   require pattern.end == min(blocks.uncut_end(), blocks.stop else blocks.uncut_end())
   claim pattern.has(position) == blocks.selects(position)
 
-  before_uncut_end(blocks, position)
   if pattern.has(position) {
     in_block(blocks, (position - blocks.start) / blocks.spacing, position)
   }
