@@ -44,18 +44,43 @@ if the report can't be written. A closed pipe, as after `| head`, ends it with 1
 ## Plans
 
 - The `array` line comes first, with the length of each axis. There can be any number of axes.
-- A `writer` or `reader` line has a name and then four fields in any order, each with a number for
-  each axis. Along an axis, the worker takes `count` blocks of `block` positions, which begin at
+- A `writer` or `reader` line has a name and then its fields in any order, once each, with a number
+  for each axis. Along an axis, the worker takes `count` blocks of `block` positions, which begin at
   `start`, `start + spacing` and so on, as in an HDF5 hyperslab. It selects each cell whose
-  coordinates it takes on all the axes.
+  coordinates it takes on all the axes. The fields `stop`, `grid` and `step` are optional.
 - A worker that selects a cell outside the array is refused. One with a count or a block of 0 on any
-  axis selects nothing, so it's accepted however far its other axes reach.
+  axis, or a start at or past its stop, selects nothing, so it's accepted however far its other axes
+  reach.
 - A block may be longer than its spacing, and each cell then counts once. **HDF5 refuses such a
   selection,** so a plan that passes here can still fail there. Swapping `spacing` and `block` by
   mistake can even pass as full coverage.
 - Positions and axes are numbered from 0. A number can be from 0 to 2^63 - 1, and may have
   underscores between its digits. The counts in the report have no limit.
 - `#` begins a comment.
+
+### Grids and ragged edges
+
+examples/ragged.plan deals a matrix to 32 x 32 ranks in blocks of 64, though 64 doesn't divide its
+length:
+
+    array 100_000 100_000
+    writer w  grid 32 32  step 64 64  start 0 0  spacing 2048 2048  block 64 64  stop 100_000 100_000
+
+That's 1,024 writers, from `w[0,0]` to `w[31,31]`, and the coverage is full.
+
+- A worker takes no position at or past its `stop`, so a block that crosses it is cut short. A stop
+  may lie beyond the array, since only the cells that are really selected have to fit.
+- With `stop`, `count` may be left out. The blocks then go on until the stop, or with a spacing of 0
+  there's just the first. With both fields, both limits apply. A line needs at least one of them.
+- `grid` and `step` need each other. The line stands for a worker at each place in the grid, numbered
+  from 0 along each axis. On each axis, a member starts at `start` plus its number times `step`. Its
+  other fields are the line's, and the stop doesn't move. A step may be 0, but a grid's number can't.
+- Members are named like `w[3]` or `w[0,2]`, and the bare `w` stays free. They take the line's place
+  in the plan, with the last axis changing fastest, and each is a worker like any other. If some reach
+  outside the array, the refusal names the first.
+- A plan's grids may have at most 1,000,000 members in all, writers and readers, idle or not.
+
+### Time and memory
 
 The array's size hardly affects the time, but every pair of writers is compared. In one test, 4,096
 disjoint writers took 0.2 seconds, and 65,536 took 41. A pair that shares cells takes up to about
@@ -64,15 +89,23 @@ a sparse reader that rarely meets a gap took 13 times as long. A writer that col
 with the others twice, once for the total and once for the list. That way the memory only grows with
 the plan's size: 4,096 writers that all collide need 4 MB.
 
+A grid costs as much as its members would with a line each. A million readers of one writer took a
+second and 240 MB, but a million writers would take hours.
+
 ## What's proved
 
 These cover the way from a plan's text to the findings and the exit code. They stop before the findings
 are put into words, and they take the claims of Stet's own libraries as given.
 
 Reading a plan:
-- An accepted plan has the array's lengths, and a worker for each `writer` or `reader` line, with its
-  name and in order. No line is skipped, unless it's blank or a comment.
+- An accepted plan has the array's lengths, and a worker for each `writer` or `reader` line, or for
+  each member of its grid, with its name and in order. No line is skipped, unless it's blank or a
+  comment.
+- A grid has as many members as places, and each member has its own place, with the last axis changing
+  fastest.
 - Each worker selects just the cells that its line's numbers describe, and they're all in the array.
+  With a stop, those are the cells of its blocks that lie before the stop on every axis. A member's
+  blocks are moved by its number times the step.
 - The check that a worker's numbers fit the array refuses them just when they select a cell outside
   it.
 
@@ -109,6 +142,9 @@ The work, however long the axes are and however many blocks there are:
 
 - That a valid plan is accepted, however it's laid out. That bad names and misplaced underscores are
   refused, what a refusal says, and the other exit codes.
+- That a grid gets word for word the report of its members written out, and is refused when they would
+  be. Random plans are compared in both forms, and test/grids.sh compares a million members.
+- That a plan's grids may have 1,000,000 members in all, and no more.
 - That the text which is checked comes from the file that you named, or else from standard input.
 - That a comment which could hide a worker behind an unusual line break is refused. The proofs take
   only LF to end a line.

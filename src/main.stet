@@ -19,6 +19,16 @@ import ./report
 //   writer even  start 0 0  spacing 2 1  block 1 8  count 50 1
 //   writer odd   start 1 0  spacing 2 1  block 1 8  count 50 1
 //   reader top   start 0 0  spacing 1 1  block 5 8  count 1 1
+//
+// A worker takes no position at or past its stop, which cuts a block short. With a stop, the count
+// may be left out, and the blocks then go on until the stop.
+//
+// A line with a grid and a step stands for a worker at each place in the grid, named like w[0,2].
+// On each axis, a member starts at start plus its number times step, and the stop doesn't move. A
+// plan's grids may have 1,000,000 members in all. These six share an array with ragged edges:
+//
+//   array 1000 1000
+//   writer w  grid 2 3  step 64 64  start 0 0  spacing 128 192  block 64 64  stop 1000 1000
 data Options {
   plan: cli.FileOrDash?,  // the plan to check, which is standard input if it's left out
 }

@@ -426,6 +426,14 @@ test "a plan is read from a file or from standard input" with scenarios {
   })
 }
 
+test "the help's ragged example is fully covered" with scenarios {
+  with_tool(() => {
+    help = run_command("--help").stdout
+    example = help.cut_text("ragged edges:\n\n").1 else panic("there's no example in: {help}")
+    expect run_command("", input: example.lines()[..2].join("\n")).exit_code == 0
+  })
+}
+
 test "a wrong command line exits with 2, and gives no verdict" with scenarios {
   arguments = each("--bad", "halves halves")
   with_tool(() => {
