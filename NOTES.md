@@ -13,11 +13,15 @@ None.
 6. A cell that's shown to me as unwritten really has no writer.
 7. I never wait for the array's cells, or a worker's blocks, to be visited one by one.
 8. The memory that a run needs grows with the plan's size, and not with the number of collisions. A
-   grid counts as its members.
+   grid counts as its members. This holds with `--largest-first` too.
 9. A worker is refused for reaching outside the array just when it selects a cell outside the array.
 10. A worker with a stop selects just those cells of its blocks that lie before the stop on every axis.
 11. A grid's line gets exactly the report and exit code that its members would get, written out in
     order with a line each, unless it takes the plan's grids past 1,000,000 members.
+12. With `--largest-first`, the report has just the lines that it has without, each as often and under
+    the same heading, and the exit code is the same.
+13. With `--largest-first`, no collision or supplier is listed above one with a larger count in the same
+    list.
 
 ## Other rules
 - Only the first mistake in a plan is reported. On a grid's line, the fields come first, then the
@@ -46,4 +50,7 @@ None.
 - When writers collide, the number of unwritten cells, in the array or for a reader, may be a lower
   bound, so long as it says "at least". If the counts show no gap, the report says that gaps may be
   hidden.
-- Every colliding pair, reader and supplier is listed, in the plan's order.
+- Every colliding pair, reader and supplier is listed, in the plan's order. With `--largest-first`, the
+  pairs and each reader's suppliers go by their exact counts, and equal counts keep the plan's order.
+  The readers stay in the plan's order, and a pair still names its earlier writer first.
+- A run with `--largest-first` may take longer, and does so rather than keep every collision in memory.
