@@ -244,7 +244,7 @@ fn checked_report(seed: u64) -> Text {
     readers.map(axes => model.scaled(axes)),
   )
   var output = List<u8>()
-  is_covered = report.write(plan.parse(input), piece => output.extend(piece))
+  is_covered = report.write(plan.parse(input), :as_planned, piece => output.extend(piece))
 
   text = output.utf8_lossy()
   sections = text.trim_end().split_text("\n\n").list()

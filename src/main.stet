@@ -1,4 +1,4 @@
-// slices [PLAN]
+// slices [--largest-first] [PLAN]
 //
 // Reads a plan from the named file or standard input, and prints a report about it.
 must only panic explicitly
@@ -31,6 +31,8 @@ import ./report
 //   writer w  grid 2 3  step 64 64  start 0 0  spacing 128 192  block 64 64  stop 1000 1000
 data Options {
   plan: cli.FileOrDash?,  // the plan to check, which is standard input if it's left out
+  // list collisions, and each reader's suppliers, by their cells, largest first
+  largest_first: Bool,
 }
 
 Options is cli.Cli { plan as "PLAN" }
@@ -73,8 +75,9 @@ fn main() -> u8 {
     return complain(:bad_input, place + e.message)
   }
 
+  order: report.Order = if options.largest_first { :largest_first } else { :as_planned }
   var is_covered = false
-  io.with_stdout(add => { is_covered = report.write(parsed, add) }) catch e {
+  io.with_stdout(add => { is_covered = report.write(parsed, order, add) }) catch e {
     return complain(:lost_output, "the report is incomplete: {e}")
   }
 

@@ -13,7 +13,7 @@ fn pairs_listed(input: Str) -> Int {
   memory = bytes_per_worker * (parsed.writers.size + parsed.readers.size)
   tasks.isolated(limits: tasks.Limits { memory }, () => {
     var pairs = 0
-    _ = report.write(parsed, piece => { pairs += piece.utf8_lossy().count(" share ") })
+    _ = report.write(parsed, :as_planned, piece => { pairs += piece.utf8_lossy().count(" share ") })
     pairs
   })
 }

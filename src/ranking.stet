@@ -24,6 +24,12 @@ fn Pair.precedes(self, other: Pair) -> Bool {
   if sign != 0 { sign > 0 } else { (@first, @second) < (other.first, other.second) }
 }
 
+// The first shared cell is only found now, so that a batch needn't hold it.
+pub fn Pair.overlap(self, writers: [Worker]) -> Overlap {
+  cell = selection.first_shared(writers[@first].selection, writers[@second].selection)
+  Overlap { writer: @second, count: @count, cell: cell else panic("a pair's writers collide") }
+}
+
 // A stretch of the whole list. It ends with `cutoff`, or if that's none, where the list does.
 pub data Batch { pairs: List<Pair> = [], cutoff: Pair? = none }
 

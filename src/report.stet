@@ -4,20 +4,24 @@ import io
 import ./coverage { Coverage, Gaps, Supply }
 import ./overlap { Overlap }
 import ./plan { Plan, Worker, have_axes }
+import ./ranking { Ranking }
 import ./selection { Cell, meet, selects }
 import ./survey { Survey }
 
+// How the collisions, and each reader's suppliers, are listed.
+pub type Order = as_planned | largest_first
+
 // Passes the report to `add` in pieces, since it can have a line for every pair of workers. Returns
 // true if the array is fully covered.
-pub fn write(plan: Plan, add: fn([u8]) fails io.Error) -> Bool {
+pub fn write(plan: Plan, order: Order, add: fn([u8]) fails io.Error) -> Bool {
   claim if succeeds { result == coverage.is_covered(plan) }
   claim if succeeds { result == coverage.is_written_once(plan) }
   claim if succeeds {
     write_collisions called and write_reader.calls.size == plan.readers.size
   }
 
-  claim before write_collisions(writers, _, _) { writers == plan.writers }
-  claim before write_reader(reader, _, writers, _) {
+  claim before write_collisions(writers, _, _, _) { writers == plan.writers }
+  claim before write_reader(reader, _, writers, _, _) {
     writers == plan.writers and plan.readers.get(write_reader.calls.size) == reader
   }
 
@@ -27,10 +31,10 @@ pub fn write(plan: Plan, add: fn([u8]) fails io.Error) -> Bool {
   proof survey.counts_add_up(collisions, plan.writers)
   array = coverage.supply(whole, plan.writers, collisions.pairs() > 0)
   write_summary(plan, array.size, add)
-  write_collisions(plan.writers, collisions, add)
+  write_collisions(plan.writers, collisions, order, add)
   for at, reader in plan.readers {
     supply = coverage.supply(reader.selection, plan.writers, collisions.contested[at])
-    write_reader(reader, supply, plan.writers, add)
+    write_reader(reader, supply, plan.writers, order, add)
   }
 
   add("\nCoverage: {verdict(array.coverage)}\n")
@@ -44,7 +48,12 @@ fn write_summary(plan: Plan, size: Nat, add: fn([u8]) fails io.Error) {
   add("Workers: {writers}, {plan.readers.size.with_noun("reader", "readers")}\n")
 }
 
-fn write_collisions(writers: [Worker], collisions: Survey, add: fn([u8]) fails io.Error) {
+fn write_collisions(
+  writers: [Worker],
+  collisions: Survey,
+  order: Order,
+  add: fn([u8]) fails io.Error,
+) {
   proved require collisions.counts_rivals(writers)
   proved require every writer in writers { have_axes(writers, writer.selection.size) }
 
@@ -57,7 +66,9 @@ fn write_collisions(writers: [Worker], collisions: Survey, add: fn([u8]) fails i
   }
 
   // The pairs are in the plan's order, so none is listed twice.
-  claim before write_pair(first, rival, _, _) { has_not_reached(first, rival.writer) }
+  claim before write_pair(first, rival, _, _) {
+    if order is :as_planned { has_not_reached(first, rival.writer) }
+  }
 
   // Whichever cell two writers both select, their pair is listed.
   claim if succeeds {
@@ -73,6 +84,18 @@ fn write_collisions(writers: [Worker], collisions: Survey, add: fn([u8]) fails i
   }
 
   write_total(collisions.pairs(), add)
+  match order {
+    :as_planned => write_planned_pairs(writers, collisions, add)
+    :largest_first => write_ranked_pairs(writers, collisions, add)
+  }
+
+  proof overlap.sharers_meet(writers)
+}
+
+fn write_planned_pairs(writers: [Worker], collisions: Survey, add: fn([u8]) fails io.Error) {
+  proved require collisions.counts_rivals(writers)
+  proved require every writer in writers { have_axes(writers, writer.selection.size) }
+
   for first, count in collisions.rival_counts {
     invariant write_pair.calls.size == survey.pairs_before(writers, first)
     invariant every second in 0..writers.size {
@@ -86,8 +109,15 @@ fn write_collisions(writers: [Worker], collisions: Survey, add: fn([u8]) fails i
     proof survey.no_rivals(writers, first)
     if count > 0 { write_rivals(first, writers, add) }
   }
+}
 
-  proof overlap.sharers_meet(writers)
+fn write_ranked_pairs(writers: [Worker], collisions: Survey, add: fn([u8]) fails io.Error) {
+  var ranked = Ranking.new(writers, collisions)
+  loop {
+    batch = ranked.next_batch(writers)
+    for pair in batch.pairs { write_pair(pair.first, pair.overlap(writers), writers, add) }
+    if batch.cutoff is none { return }
+  }
 }
 
 spec fn was_listed(first: Int, second: Int) -> Bool {
@@ -147,13 +177,20 @@ fn write_pair(first: Size, rival: Overlap, writers: [Worker], add: fn([u8]) fail
   add("  {names} share {cells(rival.count)}, first at {rival.cell}\n")
 }
 
-fn write_reader(reader: Worker, supply: Supply, writers: [Worker], add: fn([u8]) fails io.Error) {
+fn write_reader(
+  reader: Worker,
+  supply: Supply,
+  writers: [Worker],
+  order: Order,
+  add: fn([u8]) fails io.Error,
+) {
   proved require supply.is_true(reader.selection, writers)
   proved require every each in supply.suppliers { each.writer < writers.size }
 
   add("\nReader {reader.name}: {cells(supply.size)}\n")
-  for each in supply.suppliers {
-    add("  {writers[each.writer].name} supplies {cells(each.count)}, first at {each.cell}\n")
+  match order {
+    :as_planned => write_suppliers(supply.suppliers, writers, add)
+    :largest_first => write_suppliers(ranking.largest_first(supply.suppliers), writers, add)
   }
 
   match supply.coverage {
@@ -163,6 +200,14 @@ fn write_reader(reader: Worker, supply: Supply, writers: [Worker], add: fn([u8])
       add("  Some of these writers collide, so their counts may overlap and hide gaps.\n")
       if at_least is some(gaps) { add("  No writer for at least {describe(gaps)}.\n") }
     }
+  }
+}
+
+fn write_suppliers(suppliers: [Overlap], writers: [Worker], add: fn([u8]) fails io.Error) {
+  proved require every each in suppliers { each.writer < writers.size }
+
+  for each in suppliers {
+    add("  {writers[each.writer].name} supplies {cells(each.count)}, first at {each.cell}\n")
   }
 }
 

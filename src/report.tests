@@ -198,7 +198,7 @@ test "the report is that of a model that lists every cell" (seed: u64) {
 
   input = plan_text(edit rng, shape, writers, readers)
   var output = List<u8>()
-  is_covered = write(plan.parse(input), piece => output.extend(piece))
+  is_covered = write(plan.parse(input), :as_planned, piece => output.extend(piece))
 
   array = every_cell(shape)
   written = writers.map(axes => listed(axes))

@@ -8,7 +8,7 @@ import ./report
 fn outcome(input: Str) -> Text {
   parsed = plan.parse(input) catch e { return "Refused: {e.message}" }
   var output = List<u8>()
-  is_covered = report.write(parsed, piece => output.extend(piece))
+  is_covered = report.write(parsed, :as_planned, piece => output.extend(piece))
   "{output.utf8_lossy()}{is_covered}"
 }
 
