@@ -5,7 +5,7 @@ import big { Nat }
 import random { Rng }
 import ./plan
 import ./plan_text { Axis, plan_text }
-import ./report
+import ./report { Order }
 
 data Progression { first: i128, stride: i128, last: i128 }
 
@@ -62,7 +62,7 @@ fn intersection(a: Progression, b: Progression) -> Progression? {
 
 // The model counts in a unit for each axis, by which the plan's positions are multiplied. That's
 // how it reaches patterns whose blocks are both many and long.
-data Model { units: List<Int>, writers: List<List<Axis>> }
+data Model { units: List<Int>, writers: List<List<Axis>>, order: Order }
 data Shared { count: Nat, first: List<Int> }
 
 fn Model.shared(self, a: [Axis], b: [Axis]) -> Shared? {
@@ -104,15 +104,36 @@ fn cell_count(count: Nat) -> Text {
 
 fn Shared.described(self) -> Text { "{cell_count(@count)}, first at {@first}" }
 
+// A collision or a supplier.
+data Entry { count: Nat, line: Text }
+
+// With the largest first, each entry goes just above the first earlier one that's smaller.
+fn Model.in_order(self, entries: [Entry]) -> List<Text> {
+  var listed = List<Entry>()
+  for entry in entries {
+    smaller = listed.find_where(each => each.count.checked_sub(entry.count) is none)
+    listed.insert(
+      if @order is :largest_first and smaller is some(at) { at } else { listed.size },
+      entry,
+    )
+  }
+
+  listed.map(entry => entry.line)
+}
+
 fn Model.collision_lines(self) -> List<Text> {
-  var lines = List<Text>()
+  var pairs = List<Entry>()
   for first, axes in @writers {
     for second in first + 1..@writers.size {
       both = @shared(axes, @writers[second]) else continue
-      lines.push("  w{first} and w{second} share {both.described()}")
+      pairs.push(Entry {
+        count: both.count,
+        line: "  w{first} and w{second} share {both.described()}",
+      })
     }
   }
 
+  var lines = @in_order(pairs)
   lines.insert(0, if lines.is_empty() { "Collisions: none" } else { "Collisions: {lines.size}" })
   lines
 }
@@ -145,11 +166,14 @@ fn Model.gap_sentence(self, target: [Axis], section: Str) -> Text? {
 }
 
 fn Model.reader_lines(self, name: Str, reader: [Axis], section: Str) -> List<Text> {
-  var lines: List<Text> = ["Reader {name}: {cell_count(@size(reader))}"]
+  var suppliers = List<Entry>()
   for at, writer in @writers {
-    if @shared(reader, writer) is some(both) { lines.push("  w{at} supplies {both.described()}") }
+    both = @shared(reader, writer) else continue
+    suppliers.push(Entry { count: both.count, line: "  w{at} supplies {both.described()}" })
   }
 
+  var lines: List<Text> = ["Reader {name}: {cell_count(@size(reader))}"]
+  lines += @in_order(suppliers)
   if @is_contested(reader) {
     lines.push("  Some of these writers collide, so their counts may overlap and hide gaps.")
   }
@@ -220,7 +244,7 @@ fn dealt_writers(edit rng: Rng, lengths: [Int]) -> List<List<Axis>> {
 }
 
 // Returns the report, once it has been compared with the model's.
-fn checked_report(seed: u64) -> Text {
+fn checked_report(seed: u64, order: Order) -> Text {
   var rng = random.new(seed)
   units = List.filled_by(1 + rng.below(3), _ => {
     if rng.below(2) == 0 { 1 } else { any_size(edit rng, 1 << 40) }
@@ -234,7 +258,7 @@ fn checked_report(seed: u64) -> Text {
   rng.shuffle(edit writers)
   readers = List.filled_by(rng.below(3), _ => random_worker(edit rng, lengths))
 
-  model = Model { units, writers }
+  model = Model { units, writers, order }
   array = lengths.map(length => run(0, length))
   shape = model.scaled(array).map(axis => axis.block)
   input = plan_text(
@@ -244,7 +268,7 @@ fn checked_report(seed: u64) -> Text {
     readers.map(axes => model.scaled(axes)),
   )
   var output = List<u8>()
-  is_covered = report.write(plan.parse(input), :as_planned, piece => output.extend(piece))
+  is_covered = report.write(plan.parse(input), order, piece => output.extend(piece))
 
   text = output.utf8_lossy()
   sections = text.trim_end().split_text("\n\n").list()
@@ -265,11 +289,11 @@ fn checked_report(seed: u64) -> Text {
 }
 
 test "the report on a huge array is that of a model of progressions" (seed: u64) {
-  _ = checked_report(seed)
+  _ = checked_report(seed, each(Order.all))
 }
 
 test "the huge plans lead to every kind of finding" {
-  reports = List.filled_by(60, seed => checked_report(u64(seed))).join("")
+  reports = List.filled_by(60, seed => checked_report(u64(seed), :as_planned)).join("")
   for finding in [
     " share ",
     " supplies ",
@@ -282,4 +306,12 @@ test "the huge plans lead to every kind of finding" {
   ] {
     expect reports.contains(finding)
   }
+}
+
+test "the largest overlaps are often not the first in the huge plans" {
+  reordered = List.filled_by(60, seed => {
+    checked_report(u64(seed), :largest_first) != checked_report(u64(seed), :as_planned)
+  })
+
+  expect reordered.count(differs => differs) >= 10
 }

@@ -61,13 +61,32 @@ fn findings(target: Cells, writers: [Cells]) -> Findings {
   Findings { is_contested, gap_sentences }
 }
 
-fn collision_lines(writers: [Cells]) -> Lines {
-  var pairs = Lines()
+// A collision or a supplier.
+data Entry { count: Int, line: Text }
+
+fn in_order(entries: [Entry], order: Order) -> Lines {
+  if order is :as_planned { return entries.map(entry => [entry.line]) }
+
+  var lines = Lines()
+  for count in reverse Set.of(entries.map(entry => entry.count)).keys().sorted() {
+    for entry in entries {
+      if entry.count == count { lines.push([entry.line]) }
+    }
+  }
+
+  lines
+}
+
+fn collision_lines(writers: [Cells], order: Order) -> Lines {
+  var pairs = List<Entry>()
   for first in 0..writers.size {
     for second in first + 1..writers.size {
       both = writers[first].intersection(writers[second])
       if both.size > 0 {
-        pairs.push(["  w{first} and w{second} share {sample(both)}"])
+        pairs.push(Entry {
+          count: both.size,
+          line: "  w{first} and w{second} share {sample(both)}",
+        })
       }
     }
   }
@@ -76,15 +95,20 @@ fn collision_lines(writers: [Cells]) -> Lines {
     [""],
     [if pairs.is_empty() { "Collisions: none" } else { "Collisions: {pairs.size}" }],
   ]
-  heading + pairs
+  heading + in_order(pairs, order)
 }
 
-fn reader_lines(name: Str, reader: Cells, writers: [Cells]) -> Lines {
-  var lines: Lines = [[""], ["Reader {name}: {cell_count(reader.size)}"]]
+fn reader_lines(name: Str, reader: Cells, writers: [Cells], order: Order) -> Lines {
+  var suppliers = List<Entry>()
   for at, writer in writers {
     both = writer.intersection(reader)
-    if both.size > 0 { lines.push(["  w{at} supplies {sample(both)}"]) }
+    if both.size > 0 {
+      suppliers.push(Entry { count: both.size, line: "  w{at} supplies {sample(both)}" })
+    }
   }
+
+  var lines: Lines = [[""], ["Reader {name}: {cell_count(reader.size)}"]]
+  lines += in_order(suppliers, order)
 
   found = findings(reader, writers)
   if found.is_contested {
@@ -187,6 +211,7 @@ fn dealt_writers(edit rng: Rng, shape: [Int]) -> List<List<Axis>> {
 }
 
 test "the report is that of a model that lists every cell" (seed: u64) {
+  order = each(Order.all)
   var rng = random.new(seed)
   shape = List.filled_by(1 + rng.below(3), _ => 1 + rng.below(9))
   var writers = if rng.below(2) == 0 { dealt_writers(edit rng, shape) } else { [] }
@@ -198,7 +223,7 @@ test "the report is that of a model that lists every cell" (seed: u64) {
 
   input = plan_text(edit rng, shape, writers, readers)
   var output = List<u8>()
-  is_covered = write(plan.parse(input), :as_planned, piece => output.extend(piece))
+  is_covered = write(plan.parse(input), order, piece => output.extend(piece))
 
   array = every_cell(shape)
   written = writers.map(axes => listed(axes))
@@ -208,8 +233,11 @@ test "the report is that of a model that lists every cell" (seed: u64) {
       "Workers: {writers.size.with_noun("writer", "writers")}, {readers.size.with_noun("reader", "readers")}",
     ],
   ]
-  expected += collision_lines(written)
-  for at, axes in readers { expected += reader_lines("r{at}", listed(axes), written) }
+  expected += collision_lines(written, order)
+  for at, axes in readers {
+    expected += reader_lines("r{at}", listed(axes), written, order)
+  }
+
   expected += [[""], verdicts(array, written)]
 
   text = output.utf8_lossy()

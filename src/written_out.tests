@@ -2,13 +2,13 @@
 import random { Rng }
 import ./plan
 import ./plan_text { Axis, numbers, worker_line }
-import ./report
+import ./report { Order }
 
 // Returns the report and its verdict, or else the complaint, without the line's number.
-fn outcome(input: Str) -> Text {
+fn outcome(input: Str, order: Order) -> Text {
   parsed = plan.parse(input) catch e { return "Refused: {e.message}" }
   var output = List<u8>()
-  is_covered = report.write(parsed, :as_planned, piece => output.extend(piece))
+  is_covered = report.write(parsed, order, piece => output.extend(piece))
   "{output.utf8_lossy()}{is_covered}"
 }
 
@@ -34,7 +34,7 @@ fn random_axes(edit rng: Rng, shape: [Int]) -> List<Axis> {
 }
 
 // Returns what became of the plan, once that has been compared with its long form.
-fn checked_outcome(seed: u64) -> Text {
+fn checked_outcome(seed: u64, order: Order) -> Text {
   var rng = random.new(seed)
   shape = List.filled_by(1 + rng.below(3), _ => 6 + rng.below(10))
   var short = "array {numbers(edit rng, shape)}\n", long = copy short
@@ -68,12 +68,12 @@ fn checked_outcome(seed: u64) -> Text {
     }
   }
 
-  var expected = outcome(long)
+  var expected = outcome(long, order)
   if culprit is some(member) {
     expected = expected.replace("the selection", "the selection of {member}")
   }
 
-  expect outcome(short) == expected
+  expect outcome(short, order) == expected
   expected
 }
 
@@ -83,11 +83,11 @@ fn is_accepted(input: Str) -> Bool {
 }
 
 test "a grid gets the report or the refusal that its members would" (seed: u64) {
-  _ = checked_outcome(seed)
+  _ = checked_outcome(seed, each(Order.all))
 }
 
 test "the grids lead to every kind of outcome" {
-  outcomes = List.filled_by(100, seed => checked_outcome(u64(seed))).join("")
+  outcomes = List.filled_by(100, seed => checked_outcome(u64(seed), :as_planned)).join("")
   for each in [
     "] share ", "] supplies ", "]: 0 cells", "Collisions: none", "] reaches ", "already",
   ] {
