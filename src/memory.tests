@@ -3,17 +3,21 @@ import random { Rng }
 import tasks
 import ./plan
 import ./plan_text { Axis, plan_text }
-import ./report
+import ./report { Order }
 
-const bytes_per_worker = 1024
+// Listing the largest first also takes a batch of pairs, and room to sort it.
+table bytes_per_worker(order: Order) -> Int {
+  :as_planned    => 1024
+  :largest_first => 4096
+}
 
 // Returns how many colliding pairs the report lists. The text itself isn't kept.
-fn pairs_listed(input: Str) -> Int {
+fn pairs_listed(input: Str, order: Order) -> Int {
   parsed = plan.parse(input)
-  memory = bytes_per_worker * (parsed.writers.size + parsed.readers.size)
+  memory = bytes_per_worker(order) * (parsed.writers.size + parsed.readers.size)
   tasks.isolated(limits: tasks.Limits { memory }, () => {
     var pairs = 0
-    _ = report.write(parsed, :as_planned, piece => { pairs += piece.utf8_lossy().count(" share ") })
+    _ = report.write(parsed, order, piece => { pairs += piece.utf8_lossy().count(" share ") })
     pairs
   })
 }
@@ -24,7 +28,7 @@ test "writers that all collide are reported in little memory" {
     input += "writer w{at} start 0 spacing 1024 block 1 count 1000\n"
   }
 
-  expect pairs_listed(input) == 1024 * 1023 / 2
+  expect pairs_listed(input, each(Order.all)) == 1024 * 1023 / 2
 }
 
 // Ways in which many writers can collide on a square array.
@@ -67,5 +71,6 @@ test "however the writers collide, the memory goes by the number of workers" {
     pairs += writers[..at].count(b => runs_meet(a[0], b[0]) and runs_meet(a[1], b[1]))
   }
 
-  expect pairs_listed(plan_text(edit rng, [side, side], writers, readers)) == pairs
+  input = plan_text(edit rng, [side, side], writers, readers)
+  expect pairs_listed(input, each(Order.all)) == pairs
 }
