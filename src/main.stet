@@ -64,6 +64,9 @@ fn main() -> u8 {
 
   claim cli.read<Options> called
   claim before plan.parse(input) { last io.Reader.read_all returned text and text == input }
+  claim before report.write(_, order, _) {
+    last cli.read<Options> returned given and (order is :largest_first) == given.largest_first
+  }
 
   options = cli.read<Options>("slices") catch e { return cli.report(e) }
   input = io.reader_or_stdin(options.plan?.path()).read_all() catch e {

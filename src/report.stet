@@ -4,7 +4,7 @@ import io
 import ./coverage { Coverage, Gaps, Supply }
 import ./overlap { Overlap }
 import ./plan { Plan, Worker, have_axes }
-import ./ranking { Ranking }
+import ./ranking { Pair, Ranking }
 import ./selection { Cell, meet, selects }
 import ./survey { Survey }
 
@@ -20,9 +20,11 @@ pub fn write(plan: Plan, order: Order, add: fn([u8]) fails io.Error) -> Bool {
     write_collisions called and write_reader.calls.size == plan.readers.size
   }
 
-  claim before write_collisions(writers, _, _, _) { writers == plan.writers }
-  claim before write_reader(reader, _, writers, _, _) {
-    writers == plan.writers and plan.readers.get(write_reader.calls.size) == reader
+  claim before write_collisions(writers, _, given, _) { writers == plan.writers and given == order }
+  claim before write_reader(reader, _, writers, given, _) {
+    writers == plan.writers
+      and given == order
+      and plan.readers.get(write_reader.calls.size) == reader
   }
 
   collisions = Survey.of(plan)
@@ -65,9 +67,19 @@ fn write_collisions(
       and write_pair.calls.size == survey.pairs_before(writers, writers.size)
   }
 
-  // The pairs are in the plan's order, so none is listed twice.
+  // The pairs are in the order that was asked for, so none is listed twice.
   claim before write_pair(first, rival, _, _) {
-    if order is :as_planned { has_not_reached(first, rival.writer) }
+    match order {
+      :as_planned => has_not_reached(first, rival.writer)
+      :largest_first => is_below_all(rival.count.value(), first, rival.writer)
+    }
+  }
+
+  // The worst collision is never hidden below a smaller one.
+  claim before write_pair(_, rival, _, _) {
+    if order is :largest_first {
+      every write_pair(_, above, _, _) returned _ { above.count.value() >= rival.count.value() }
+    }
   }
 
   // Whichever cell two writers both select, their pair is listed.
@@ -95,6 +107,8 @@ fn write_collisions(
 fn write_planned_pairs(writers: [Worker], collisions: Survey, add: fn([u8]) fails io.Error) {
   proved require collisions.counts_rivals(writers)
   proved require every writer in writers { have_axes(writers, writer.selection.size) }
+  claim before write_pair(first, rival, _, _) { has_not_reached(first, rival.writer) }
+  claim if succeeds { has_listed_all(writers) }
 
   for first, count in collisions.rival_counts {
     invariant write_pair.calls.size == survey.pairs_before(writers, first)
@@ -112,11 +126,69 @@ fn write_planned_pairs(writers: [Worker], collisions: Survey, add: fn([u8]) fail
 }
 
 fn write_ranked_pairs(writers: [Worker], collisions: Survey, add: fn([u8]) fails io.Error) {
+  proved require collisions.counts_rivals(writers)
+  proved require every writer in writers { have_axes(writers, writer.selection.size) }
+  claim before write_pair(first, rival, _, _) {
+    is_below_all(rival.count.value(), first, rival.writer)
+  }
+
+  claim if succeeds { has_listed_all(writers) }
+
   var ranked = Ranking.new(writers, collisions)
+  proof ranking.all_are_pending(writers)
   loop {
+    invariant ranked.is_of(writers) and has_listed_up_to(ranked.reached, writers)
+    decreases ranking.pending_count(ranked.reached, writers)
+
+    spec start = ranked.reached
     batch = ranked.next_batch(writers)
-    for pair in batch.pairs { write_pair(pair.first, pair.overlap(writers), writers, add) }
-    if batch.cutoff is none { return }
+    for at, pair in batch.pairs {
+      invariant has_listed_up_to(batch.previous(at, start), writers)
+      invariant ranking.pending_count(batch.previous(at, start), writers)
+        == ranking.pending_count(start, writers) - at
+
+      proof ranking.one_less_is_pending(batch.previous(at, start), pair, writers)
+      write_pair(pair.first, pair.overlap(writers), writers, add)
+    }
+
+    if batch.cutoff is none {
+      proof ranking.none_is_pending(batch.previous(batch.pairs.size, start), writers)
+      return
+    }
+  }
+}
+
+spec fn has_listed_all(writers: [Worker]) -> Bool {
+  write_pair.calls.size == survey.pairs_before(writers, writers.size)
+    and every second in 0..writers.size {
+      every first in 0..second {
+        if meet(writers[first].selection, writers[second].selection) { was_listed(first, second) }
+      }
+    }
+}
+
+// With the largest first, the pairs up to `reached` have been listed, and no others.
+spec fn has_listed_up_to(reached: Pair?, writers: [Worker]) -> Bool {
+  write_pair.calls.size + ranking.pending_count(reached, writers)
+      == survey.pairs_before(writers, writers.size)
+    and (every write_pair(writer, rival, _, _) returned _ {
+      reached is some(last) and not last.is_above(rival.count.value(), writer, rival.writer)
+    })
+    and every second in 0..writers.size {
+      every first in 0..second {
+        if meet(writers[first].selection, writers[second].selection) {
+          was_listed(first, second) or ranking.is_pending(reached, writers, first, second)
+        }
+      }
+    }
+}
+
+// Each pair so far has a larger count, or the same one and an earlier place in the plan's order.
+spec fn is_below_all(count: Int, first: Int, second: Int) -> Bool {
+  every write_pair(writer, rival, _, _) returned _ {
+    rival.count.value() > count
+      or (rival.count.value() == count
+        and (writer < first or (writer == first and rival.writer < second)))
   }
 }
 
@@ -186,6 +258,13 @@ fn write_reader(
 ) {
   proved require supply.is_true(reader.selection, writers)
   proved require every each in supply.suppliers { each.writer < writers.size }
+  claim if succeeds { write_suppliers.calls.size == 1 }
+  claim before write_suppliers(listed, _, _) {
+    match order {
+      :as_planned => listed == supply.suppliers
+      :largest_first => ranking.is_largest_first(listed, supply.suppliers)
+    }
+  }
 
   add("\nReader {reader.name}: {cells(supply.size)}\n")
   match order {
