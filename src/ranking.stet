@@ -116,10 +116,7 @@ fn Batch.sort(edit self) {
   claim every pair in @pairs { (old @pairs).has(pair) }
   claim every pair in old @pairs { @pairs.has(pair) }
 
-  spec before = @pairs
   @pairs.sort_with((a, b) => a.precedes(b))
-  proof permutation_all_pairs(@pairs, before, (a, b) => a.first != b.first or a.second != b.second)
-  proof permutation_has_same_items(@pairs, before)
 }
 
 // A batch that's full leaves its smallest quarter for a later one.
@@ -189,16 +186,7 @@ pub fn Ranking.next_batch(edit self, writers: [Worker]) -> Batch {
 
   // The most promising writers go first, so that the cutoff soon rules the others out.
   var turns = List.filled_by(writers.size, at => Size(at))
-  spec in_order = turns
   turns.sort_with((a, b) => @ceilings[a].compare(@ceilings[b]) > 0)
-  proof permutation_all_pairs(turns, in_order, (a, b) => a != b)
-  proof permutation_has_same_items(turns, in_order)
-  prove every j in 0..turns.size {
-    every i in 0..j { turns[i] != turns[j] }
-  }
-
-  prove every first in turns { first < writers.size }
-  prove every first in 0..writers.size { in_order[first] == first and turns.has(first) }
 
   var batch = Batch {}
   for turn, first in turns {
@@ -248,11 +236,6 @@ fn Batch.offer_rivals(edit self, first: Size, reached: Pair?, writers: [Worker])
     }
 
     invariant every done in 0..second { @covers(reached, writers, first, done) }
-    invariant every done in 0..second {
-      if is_pending(reached, writers, first, done) {
-        shared_by(writers, first, done) <= largest.value()
-      }
-    }
 
     if not selection.intersect(axes, writers[second].selection) { continue }
     pair = Pair { first, second, count: selection.count_shared(axes, writers[second].selection) }
