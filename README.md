@@ -41,6 +41,24 @@ Change 199 to 200, and the coverage is full. Take gamma out, and the last line i
 The exit code is 0 for full coverage, 1 for a collision or a gap, 2 if the plan can't be read, and 3
 if the report can't be written. A closed pipe, as after `| head`, ends it with 141.
 
+### The largest overlaps first
+
+The report follows the plan's order, so the worst collision can be far down a long list. In
+examples/seams.plan it's 563rd. `--largest-first`, before or after the plan's name or with standard
+input, brings it to the top:
+
+    tmp/slices --largest-first examples/seams.plan
+
+    Collisions: 1,026
+      w[16,16] and old share 9,834,496 cells, first at [1024, 1024]
+      w[0,0] and w[1,0] share 153,664 cells, first at [64, 0]
+      ...
+
+- The collisions are listed by the number of cells that the pair shares, and each reader's suppliers
+  by the number that they supply. Counts are compared exactly, and equal ones keep the plan's order.
+- Nothing else changes. The readers stay in the plan's order, and the lines' words, the refusals and
+  the exit code are the same.
+
 ## Plans
 
 - The `array` line comes first, with the length of each axis. There can be any number of axes.
@@ -92,6 +110,13 @@ the plan's size: 4,096 writers that all collide need 4 MB.
 A grid costs as much as its members would with a line each. A million readers of one writer took a
 second and 240 MB, but a million writers would take hours.
 
+With `--largest-first` the memory still goes by the plan's size, at about 3 KB more for each writer.
+The collisions are sorted in batches of up to 32 for each writer, and the writers may be compared again
+for each batch. So a few collisions for each writer cost little or no extra time, but mass collisions
+can cost a lot. 4,096 writers that all collide took 1 second without the option. With it they took 15
+MB, and 1.5 seconds when all the counts were equal, or about 30 when they were mixed. In that last
+case, twice the writers take 8 times as long.
+
 ## What's proved
 
 These cover the way from a plan's text to the findings and the exit code. They stop before the findings
@@ -120,8 +145,11 @@ The findings:
 - A cell that's given as unwritten is in the array, or in that reader's selection, and has no writer.
 - Coverage is full just when the writers are disjoint and their counts add up to the array's size,
   which is just when every cell has exactly one writer.
-- The code that words the report is given the total, and then every colliding pair and no other, in the
-  plan's order and as many as the total says. It's given each reader in turn with its own findings.
+- The code that words the report is given the total, and then every colliding pair and no other, once
+  each and as many as the total says. It's given each reader in turn with its own findings, and each of
+  that reader's suppliers once. All of this holds with `--largest-first` and without.
+- Without that option, the pairs and the suppliers come in the plan's order. With it, none comes before
+  one with a larger count in the same list, and those with equal counts keep the plan's order.
 - With a valid command line other than `--help`, exit code 0 means that every cell has exactly one
   writer, and 1 means that this isn't so.
 
@@ -151,9 +179,12 @@ The work, however long the axes are and however many blocks there are:
 - The report's text, with its names, numbers and verdict. Whole reports for random plans are compared
   with those of two models. One lists every cell, on axes up to 9 long. The other intersects
   arithmetic progressions, on axes up to 2^63 - 1 long.
+- That `--largest-first` changes no line's words and no refusal. Both models are compared in both
+  orders, and test/largest_first.sh compares a report of 523,776 collisions with the plain one, sorted.
 - That the cell after "such as" is the first unwritten one, when the writers are disjoint.
 - That the memory doesn't grow with the number of collisions. Reports on several kinds of mass
-  collision, with and without readers, have to fit in 1 KB for each worker.
+  collision, with and without readers, have to fit in 1 KB for each worker, or 4 KB with
+  `--largest-first`.
 - That the whole program is quick, since the limits above count rounds and tries, and no other work.
   test/large.sh runs writers and readers on arrays that are too large to list, with a time limit.
   test/gap_time.sh compares the times of plans with and without gaps.

@@ -29,10 +29,14 @@ import ./report
 //
 //   array 1000 1000
 //   writer w  grid 2 3  step 64 64  start 0 0  spacing 128 192  block 64 64  stop 1000 1000
+//
+// The report follows the plan's order. With --largest-first, the collisions are listed by the
+// number of cells that the pair shares, and each reader's suppliers by the number that they supply.
+// Equal counts keep the plan's order. That can take longer, but the lines and the exit code are the
+// same.
 data Options {
   plan: cli.FileOrDash?,  // the plan to check, which is standard input if it's left out
-  // list collisions, and each reader's suppliers, by their cells, largest first
-  largest_first: Bool,
+  largest_first: Bool,    // list the largest collisions and suppliers first
 }
 
 Options is cli.Cli { plan as "PLAN" }

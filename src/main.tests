@@ -610,6 +610,12 @@ test "the help's ragged example is fully covered" with scenarios {
   })
 }
 
+test "the help explains --largest-first" with scenarios {
+  with_tool(() => {
+    expect run_command("--help").stdout.contains("--largest-first  list the largest collisions")
+  })
+}
+
 test "a wrong command line exits with 2, and gives no verdict" with scenarios {
   arguments = each("--bad", "halves halves", "halves --largest-first halves")
   with_tool(() => {
