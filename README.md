@@ -119,8 +119,8 @@ case, twice the writers take 8 times as long.
 
 ## What's proved
 
-These cover the way from a plan's text to the findings and the exit code. They stop before the findings
-are put into words, and they take the claims of Stet's own libraries as given.
+The proofs go from a plan's text to the findings and the exit code. Printing the findings as lines of
+text is only tested. The proofs take the claims of Stet's own libraries as given.
 
 Reading a plan:
 - An accepted plan has the array's lengths, and a worker for each `writer` or `reader` line, or for
@@ -137,34 +137,38 @@ Reading a plan:
 The findings:
 - Every pair of writers with a cell in common is found, and no other pair. Each comes with a cell
   that both select.
-- A reader's writers are found to collide just when two of them have a cell in common.
 - A reader's suppliers are just the writers that share a cell with it.
+- A reader is warned just when two of its suppliers collide, even outside the reader's selection.
 - The cell that's found for "first at" is the lowest of the shared cells, on every axis.
-- The counts of selected, shared and unwritten cells equal those that listing each cell once would
-  give. A count that's marked "at least" is never too high.
+- The counts of selected and shared cells are exact.
+- If the array's writers, or a reader's suppliers, don't collide, any gap is found and its cells are
+  counted exactly. If they do, a gap may be missed, but a count marked "at least" is never too high.
 - A cell that's given as unwritten is in the array, or in that reader's selection, and has no writer.
 - Coverage is full just when the writers are disjoint and their counts add up to the array's size,
   which is just when every cell has exactly one writer.
-- The code that words the report is given the total, and then every colliding pair and no other, once
-  each and as many as the total says. It's given each reader in turn with its own findings, and each of
-  that reader's suppliers once. All of this holds with `--largest-first` and without.
+- Each colliding pair is listed once, after a total that equals their number. Each reader is listed in
+  the plan's order, with each of its suppliers once. This holds with `--largest-first` and without.
 - Without that option, the pairs and the suppliers come in the plan's order. With it, none comes before
   one with a larger count in the same list, and those with equal counts keep the plan's order.
 - With a valid command line other than `--help`, exit code 0 means that every cell has exactly one
   writer, and 1 means that this isn't so.
 
 The work, however long the axes are and however many blocks there are:
-- Reading a plan's text and working out its findings always come to an end.
+- Reading a plan's text and working out its findings always come to an end. For `--largest-first`,
+  that's proved of each batch of collisions. That there's a last batch is only tested.
 - Finding whether and where two workers meet takes at most 126 rounds of Euclid's algorithm for each
   axis.
 - Counting what they share along an axis looks at no more than 1,000 block edges, and takes no more
   than 1,024 rounds of Euclid's algorithm. The search for a gap tries at most 252 ranges on an axis.
-- No plan makes the program's arithmetic overflow, apart from the one conversion below.
+- No plan makes the program's arithmetic overflow, apart from two sums that are checked at run time.
+
+The limits on rounds and block edges are for one comparison of two workers. No proof limits how often
+they're compared, and `--largest-first` may compare them again for each batch.
 
 ## What's checked at run time
 
-- That one sum of counts fits back into 128 bits, and that the recursion fits on the stack. Both have
-  room to spare, and the tests try the deepest recursion.
+- That a sum of counts, and the end of a worker's last block, fit in 128 bits, and that the recursion
+  fits on the stack. All have room to spare, and the tests try the deepest recursion.
 
 ## What's only tested
 
