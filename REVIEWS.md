@@ -47,3 +47,45 @@ I tried each, and it behaves as NOTES.md says. These could still hurt a user:
   writers count too: 131,072 with only 1,000 at work took 15. README.md doesn't say that each reader is
   compared with every writer (998,001 readers of 1,024 writers took 25 seconds), or that a gap is slow
   to find on thousands of axes (2 seconds for 4,000, and 15 for 8,000).
+
+## 2027-01-09, second review, at commit 0d8349e
+**One bug, in the time taken.** I found no wrong answer.
+
+### Bug: readers that lie outside a mass collision take minutes, where seconds would do
+Tiles write a field at every time step. A job that wrote the first 4,096 steps, one for each rank, is
+left over in the plan. The readers take slices of later steps, which `old` doesn't touch:
+
+    array 4096 4096 100_000
+    writer tile   grid 64 64 1   step 64 64 0     start 0 0 0       spacing 1 1 1  block 64 64 100_000  count 1 1 1
+    writer old    grid 1 1 4096  step 0 0 1       start 0 0 0       spacing 1 1 1  block 4096 4096 1    count 1 1 1
+    reader slice  grid 1 4096 8  step 0 1 10_000  start 0 0 20_000  spacing 1 1 1  block 4096 1 10_000  count 1 1 1
+
+**What it did:** with no option, it took **over 3 minutes** (182 and 192 seconds in two runs), and
+printed nothing for the first 174. The plan has 8,192 writers, 32,768 readers and 16,777,216 collisions.
+
+**What's right:** the same report in about 13 seconds. That's what the plan takes with its two `writer`
+lines swapped, which gives as many collisions and the same bytes for every reader. Without the `reader`
+line it takes 4 seconds, and without `old`, 2.5. NOTES.md accepts the speed that README.md gives, but
+nothing there says that collisions make readers slower, or that the writers' order matters.
+
+For a quicker try, give the readers `grid 1 4096 1`: 28 seconds, or 5 with the writers swapped. The
+program was as slow on that before `--largest-first` was added. Another layout shows how the time
+grows. With n column writers, n leftover row writers and n readers of other rows, it took 5.5, 31 and
+224 seconds for n = 2,048, 4,096 and 8,192. The last takes 18 without the readers, and 16 without the
+leftover writers.
+
+### What else I tried
+- About 41,000 plans of disjoint writers on up to 3 axes as long as 2^63 - 1, with pauses, short blocks,
+  stops and drifting readers, in either order of listing. Suppliers, counts, exit codes and the first
+  unwritten cell of 32,000 readers' gaps agreed with a separate model.
+- Whole reports on up to 1,500 axes, with counts of 28,000 digits, and every Unicode character in a name.
+- Non-blocking pipes, sockets, terminals, a named pipe, input that's partly read, signals, and limits on
+  a file's size, the stack and the memory. No report was cut short under exit code 0 or 1.
+- Plans named `help`, `true`, `-x` or with bytes that aren't UTF-8, and the option repeated or misspelt.
+- Five large plans against the build from before `--largest-first`. Without the option, the times are
+  within about 10%. A grid of a million readers is quicker than its members written out.
+- The cost of a gap in about 2,600 layouts. The worst took 17 times as long as without it, where
+  README.md's worst figure is 13.
+
+### For the owner to decide
+Nothing new. The first review's question about `--largest-first` is still open.
