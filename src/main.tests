@@ -546,6 +546,167 @@ test "counts beyond 128 bits are compared exactly" with scenarios {
     """)
 }
 
+test "readers aren't warned of leftover writers that they don't meet" with scenarios {
+  plan = """
+    array 4 10
+    writer tile grid 2 1 step 2 0 start 0 0 spacing 1 1 block 2 10 count 1 1
+    writer old grid 1 2 step 0 1 start 0 0 spacing 1 1 block 4 1 count 1 1
+    reader slice grid 1 2 step 0 3 start 0 4 spacing 1 1 block 4 3 count 1 1
+    """
+
+  expect_report(plan, 1, """
+    Array: 4 x 10 (40 cells)
+    Workers: 4 writers, 2 readers
+
+    Collisions: 4
+      tile[0,0] and old[0,0] share 2 cells, first at [0, 0]
+      tile[0,0] and old[0,1] share 2 cells, first at [0, 1]
+      tile[1,0] and old[0,0] share 2 cells, first at [2, 0]
+      tile[1,0] and old[0,1] share 2 cells, first at [2, 1]
+
+    Reader slice[0,0]: 12 cells
+      tile[0,0] supplies 6 cells, first at [0, 4]
+      tile[1,0] supplies 6 cells, first at [2, 4]
+
+    Reader slice[0,1]: 12 cells
+      tile[0,0] supplies 6 cells, first at [0, 7]
+      tile[1,0] supplies 6 cells, first at [2, 7]
+
+    Coverage: not full. Writers collide, which may hide gaps.
+    """)
+}
+
+test "nor are they warned if the leftover writers come first" with scenarios {
+  plan = """
+    array 4 10
+    writer old grid 1 2 step 0 1 start 0 0 spacing 1 1 block 4 1 count 1 1
+    writer tile grid 2 1 step 2 0 start 0 0 spacing 1 1 block 2 10 count 1 1
+    reader slice grid 1 2 step 0 3 start 0 4 spacing 1 1 block 4 3 count 1 1
+    """
+
+  expect_report(plan, 1, """
+    Array: 4 x 10 (40 cells)
+    Workers: 4 writers, 2 readers
+
+    Collisions: 4
+      old[0,0] and tile[0,0] share 2 cells, first at [0, 0]
+      old[0,0] and tile[1,0] share 2 cells, first at [2, 0]
+      old[0,1] and tile[0,0] share 2 cells, first at [0, 1]
+      old[0,1] and tile[1,0] share 2 cells, first at [2, 1]
+
+    Reader slice[0,0]: 12 cells
+      tile[0,0] supplies 6 cells, first at [0, 4]
+      tile[1,0] supplies 6 cells, first at [2, 4]
+
+    Reader slice[0,1]: 12 cells
+      tile[0,0] supplies 6 cells, first at [0, 7]
+      tile[1,0] supplies 6 cells, first at [2, 7]
+
+    Coverage: not full. Writers collide, which may hide gaps.
+    """)
+}
+
+test "a reader of the whole array is the only one that's warned of leftovers" with scenarios {
+  plan = """
+    array 4 10
+    writer tile grid 2 1 step 2 0 start 0 0 spacing 1 1 block 2 10 count 1 1
+    writer old grid 1 2 step 0 1 start 0 0 spacing 1 1 block 4 1 count 1 1
+    reader all start 0 0 spacing 1 1 block 4 10 count 1 1
+    reader slice grid 1 2 step 0 3 start 0 4 spacing 1 1 block 4 3 count 1 1
+    """
+
+  report = """
+    Array: 4 x 10 (40 cells)
+    Workers: 4 writers, 3 readers
+
+    Collisions: 4
+      tile[0,0] and old[0,0] share 2 cells, first at [0, 0]
+      tile[0,0] and old[0,1] share 2 cells, first at [0, 1]
+      tile[1,0] and old[0,0] share 2 cells, first at [2, 0]
+      tile[1,0] and old[0,1] share 2 cells, first at [2, 1]
+
+    Reader all: 40 cells
+      tile[0,0] supplies 20 cells, first at [0, 0]
+      tile[1,0] supplies 20 cells, first at [2, 0]
+      old[0,0] supplies 4 cells, first at [0, 0]
+      old[0,1] supplies 4 cells, first at [0, 1]
+      Some of these writers collide, so their counts may overlap and hide gaps.
+
+    Reader slice[0,0]: 12 cells
+      tile[0,0] supplies 6 cells, first at [0, 4]
+      tile[1,0] supplies 6 cells, first at [2, 4]
+
+    Reader slice[0,1]: 12 cells
+      tile[0,0] supplies 6 cells, first at [0, 7]
+      tile[1,0] supplies 6 cells, first at [2, 7]
+
+    Coverage: not full. Writers collide, which may hide gaps.
+    """
+
+  expect_report(plan, 1, report)
+  expect_largest_first(plan, 1, report)
+}
+
+test "a reader isn't warned if its writers only collide with others" with scenarios {
+  plan = """
+    array 20
+    writer a start 0 spacing 10 block 4 count 2
+    writer b start 4 spacing 8 block 2 count 2
+    writer old start 0 spacing 18 block 2 count 2
+    writer c start 6 spacing 8 block 4 count 2
+    reader ab start 2 spacing 1 block 4 count 1
+    reader bc start 4 spacing 1 block 4 count 1
+    reader c_old start 16 spacing 1 block 4 count 1
+    """
+
+  expect_report(plan, 1, """
+    Array: 20 (20 cells)
+    Workers: 4 writers, 3 readers
+
+    Collisions: 2
+      a and b share 2 cells, first at [12]
+      a and old share 2 cells, first at [0]
+
+    Reader ab: 4 cells
+      a supplies 2 cells, first at [2]
+      b supplies 2 cells, first at [4]
+      Some of these writers collide, so their counts may overlap and hide gaps.
+
+    Reader bc: 4 cells
+      b supplies 2 cells, first at [4]
+      c supplies 2 cells, first at [6]
+
+    Reader c_old: 4 cells
+      old supplies 2 cells, first at [18]
+      c supplies 2 cells, first at [16]
+
+    Coverage: not full. Writers collide, which may hide gaps.
+    """)
+}
+
+test "the collisions of two ragged grids are listed largest first" with scenarios {
+  plan = """
+    array 23
+    writer w grid 2 step 2 start 0 spacing 4 block 2 stop 23
+    writer v grid 3 step 3 start 0 spacing 9 block 3 stop 23
+    """
+
+  expect_largest_first(plan, 1, """
+    Array: 23 (23 cells)
+    Workers: 5 writers, 0 readers
+
+    Collisions: 6
+      w[0] and v[1] share 5 cells, first at [4]
+      w[1] and v[0] share 5 cells, first at [2]
+      w[0] and v[0] share 4 cells, first at [0]
+      w[0] and v[2] share 3 cells, first at [8]
+      w[1] and v[1] share 3 cells, first at [3]
+      w[1] and v[2] share 3 cells, first at [6]
+
+    Coverage: not full. Writers collide, which may hide gaps.
+    """)
+}
+
 test "a plan is refused in the same way with --largest-first" with scenarios {
   plan = """
     array 10
