@@ -1,0 +1,45 @@
+#!/bin/sh
+# Times the built program, $PROGRAM, on plans in which an earlier job's grid is left over. Pass
+# `full` to run them at the sizes that were reported as slow.
+set -eu
+. "$(dirname "$0")/timing"
+ulimit -t 120
+
+if [ "${1:-}" = full ]; then periods=8 side=8192; else periods=1 side=4096; fi
+
+# The readers take later time steps than those that `old` writes.
+array="array 4096 4096 100_000"
+once="spacing 1 1 1 count 1 1 1"
+tile="writer tile grid 64 64 1 step 64 64 0 start 0 0 0 block 64 64 100_000 $once"
+old="writer old grid 1 1 4096 step 0 0 1 start 0 0 0 block 4096 4096 1 $once"
+slice="reader slice grid 1 4096 $periods step 0 1 10_000 start 0 0 20_000 block 4096 1 10_000 $once"
+all="reader all start 0 0 0 block 4096 4096 100_000 $once"
+
+printf '%s\n' "$array" "$old" "$tile" "$slice" > old_first
+printf '%s\n' "$array" "$tile" "$old" "$slice" > old_last
+printf '%s\n' "$array" "$tile" "$old" "$slice" "$all" > read_whole
+measure 1 old_first
+swapped=$milliseconds
+for plan in old_last read_whole; do
+  measure 1 "$plan"
+  expect_within "$plan" 2 "$swapped"
+done
+
+# Each reader meets every column, and each column collides with every leftover row.
+once="spacing 1 1 count 1 1"
+cat > columns <<PLAN
+array $((2 * side)) $side
+writer col grid 1 $side step 0 1 start 0 0 block $((2 * side)) 1 $once
+writer old grid $side 1 step 1 0 start 0 0 block 1 $side $once
+reader row grid $side 1 step 1 0 start $side 0 block 1 $side $once
+PLAN
+grep -v "^reader" columns > no_readers
+grep -v "^writer old" columns > no_leftovers
+measure 1 no_readers
+sum=$milliseconds
+measure 0 no_leftovers
+sum=$((sum + milliseconds))
+measure 1 columns
+expect_within columns 2 "$sum"
+
+exit "$failed"
