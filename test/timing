@@ -18,3 +18,15 @@ expect_within() {
     failed=1
   fi
 }
+
+# Sets `drawn` to a number from $1 to $2, and moves `seed` on.
+draw() {
+  seed=$((seed * 48271 % 2147483647))
+  drawn=$(($1 + seed % ($2 - $1 + 1)))
+}
+
+# Copies its input, with the lines in an order that depends on `seed`.
+shuffle() {
+  awk -v seed="$seed" '{ seed = seed * 48271 % 2147483647; print seed, $0 }' |
+    sort -n | cut -d ' ' -f 2-
+}
