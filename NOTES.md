@@ -22,6 +22,9 @@ None.
     the same heading, and the exit code is the same.
 13. With `--largest-first`, no collision or supplier is listed above one with a larger count in the same
     list.
+14. A reader is warned just when two of its writers collide, even outside its selection.
+15. A collision with a writer that supplies no reader doesn't make the readers slow, whatever order the
+    writers are in.
 
 ## Other rules
 - Only the first mistake in a plan is reported. On a grid's line, the fields come first, then the
@@ -46,7 +49,6 @@ None.
   two readers, but a writer and a reader can. A grid takes its members' names, even if it has only one
   member, and leaves its bare name free for another worker or grid.
 - Only writers collide. Readers may overlap anything, and don't affect the exit code.
-- A reader is warned if any two of its writers collide, even outside the reader's selection.
 - When writers collide, the number of unwritten cells, in the array or for a reader, may be a lower
   bound, so long as it says "at least". If the counts show no gap, the report says that gaps may be
   hidden.

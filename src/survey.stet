@@ -2,6 +2,7 @@
 // many pairs to keep, so the report finds them again as it lists them.
 part proofs/survey
 
+import ./audience { Audience, Span }
 import ./coverage { are_disjoint, suppliers_are_disjoint }
 import ./overlap { meeting }
 import ./pattern { Pattern }
@@ -40,30 +41,34 @@ pub fn Survey.of(plan: Plan) -> Survey {
 
   writers = plan.writers
   var rival_counts = List<Size>(), contested = List.filled(plan.readers.size, false)
-  var batch = List<Rivals>(), batch_pairs = 0
+  var audiences = List.filled(writers.size, Audience.new(plan.readers.size))
+  var batch = List<Trial>(), batch_pairs = 0
   for writer in 0..writers.size {
     invariant rival_counts.size == writer
     invariant every at, count in rival_counts { count == rival_count(writers, at) }
+    invariant are_audiences(audiences, contested, plan)
+    invariant every trial in batch { trial.rivals.are_among(writers) }
 
-    // Each pair that's been found has either been tried on the readers, or is in the batch.
+    // Each pair that's been found and could warn a reader has been tried on it, or is in the batch.
     invariant contested.size == plan.readers.size and every at, reader in plan.readers {
-      (contested[at] or has_pair(reader.selection, batch, writers))
+      (contested[at] or has_pair(at, reader.selection, batch, writers))
         == is_contested_before(reader.selection, writers, writer)
     }
 
     rivals = Rivals.of(writer, writers)
     rival_counts.push(rivals.later.size)
-    batch_pairs += rivals.later.size
-    if not rivals.later.is_empty() { batch.push(rivals) }
+    trial = Trial.of(rivals, edit audiences, contested, plan)
+    batch_pairs += trial.rivals.later.size
+    if not trial.rivals.later.is_empty() { batch.push(trial) }
 
     if batch_pairs >= batch_pairs_per_writer * writers.size {
-      mark_contested(edit contested, batch, plan)
+      mark_contested(edit contested, edit audiences, batch, plan)
       batch.clear()
       batch_pairs = 0
     }
   }
 
-  if not batch.is_empty() { mark_contested(edit contested, batch, plan) }
+  if not batch.is_empty() { mark_contested(edit contested, edit audiences, batch, plan) }
 
   Survey { rival_counts, contested }
 }
@@ -95,36 +100,92 @@ fn Rivals.of(writer: Size, writers: [Worker]) -> Rivals {
   Rivals { writer, later }
 }
 
-fn mark_contested(edit contested: List<Bool>, batch: [Rivals], plan: Plan) {
-  proved require contested.size == plan.readers.size
-  proved require every rivals in batch { rivals.are_among(plan.writers) }
+// Those of a writer's pairs that may yet warn a reader, and the readers to try them on.
+data Trial { rivals: Rivals, readers: Span }
+
+fn Trial.of(rivals: Rivals, edit audiences: [Audience], contested: [Bool], plan: Plan) -> Trial {
+  proved require rivals.are_among(plan.writers), are_audiences(audiences, contested, plan)
+  claim are_audiences(audiences, contested, plan) and result.rivals.are_among(plan.writers)
+
+  // No warning is lost with the pairs and the readers that are left out.
+  claim every at, reader in plan.readers {
+    if not contested[at] {
+      result.warns(at, reader.selection, plan.writers)
+        == rivals.contest(reader.selection, plan.writers)
+    }
+  }
+
+  own = audiences[rivals.writer].span
+  var later = List<Size>(), readers = Span.empty()
+  for done, other in rivals.later {
+    invariant are_audiences(audiences, contested, plan)
+    invariant every kept in later { rivals.later.has(kept) }
+    invariant every earlier in rivals.later[..done] {
+      every at, reader in plan.readers {
+        if not contested[at]
+            and supplies(reader.selection, plan.writers, rivals.writer)
+            and supplies(reader.selection, plan.writers, earlier) {
+          readers.has(at) and later.has(earlier)
+        }
+      }
+    }
+
+    audiences[other].narrow_if_due(plan.writers[other].selection, plan.readers, contested)
+    common = own.intersection(audiences[other].span)
+    if not common.is_empty() {
+      later.push(other)
+      readers = readers.joined(common)
+    }
+  }
+
+  Trial { rivals: Rivals { writer: rivals.writer, later }, readers }
+}
+
+fn mark_contested(
+  edit contested: List<Bool>,
+  edit audiences: [Audience],
+  batch: [Trial],
+  plan: Plan,
+) {
+  proved require are_audiences(audiences, contested, plan)
+  proved require every trial in batch { trial.rivals.are_among(plan.writers) }
+  claim are_audiences(audiences, contested, plan)
   claim contested.size == plan.readers.size and every at, reader in plan.readers {
-    contested[at] == ((old contested)[at] or has_pair(reader.selection, batch, plan.writers))
+    contested[at] == ((old contested)[at] or has_pair(at, reader.selection, batch, plan.writers))
   }
 
   for at, reader in plan.readers {
     if not contested[at] {
-      contested[at] = meets_a_pair(reader.selection, batch, plan.writers)
+      contested[at] = meets_a_pair(at, reader.selection, edit audiences, batch, plan.writers)
     }
   }
 }
 
 // A writer is compared with the target only once as a rival, however many of the batch's pairs it's
 // in. That's what the batches are for: a comparison for each pair and reader would be far slower.
-fn meets_a_pair(target: [Pattern], batch: [Rivals], writers: [Worker]) -> Bool {
-  proved require have_axes(writers, target.size)
-  proved require every rivals in batch { rivals.are_among(writers) }
-  claim result == has_pair(target, batch, writers)
+fn meets_a_pair(
+  reader: Size,
+  target: [Pattern],
+  edit audiences: [Audience],
+  batch: [Trial],
+  writers: [Worker],
+) -> Bool {
+  proved require have_axes(writers, target.size), audiences.size == writers.size
+  proved require every trial in batch { trial.rivals.are_among(writers) }
+  claim result == has_pair(reader, target, batch, writers)
+  claim every at, each in audiences { each.span == (old audiences)[at].span }
 
   var misses = List.filled(writers.size, false)
-  for rivals in batch {
+  for trial in batch {
     invariant are_misses(misses, target, writers)
 
-    if not selection.intersect(target, writers[rivals.writer].selection) { continue }
-    for other in rivals.later {
+    if not trial.readers.has(reader) { continue }
+    if not selection.intersect(target, writers[trial.rivals.writer].selection) { continue }
+    for other in trial.rivals.later {
       if misses[other] { continue }
       if selection.intersect(target, writers[other].selection) { return true }
       misses[other] = true
+      audiences[other].note_miss()
     }
   }
 

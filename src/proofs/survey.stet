@@ -19,9 +19,21 @@ spec fn Rivals.contest(self, target: [Pattern], writers: [Worker]) -> Bool {
   supplies(target, writers, @writer) and any other in @later { supplies(target, writers, other) }
 }
 
-// Both writers of one of the batch's pairs supply the target.
-spec fn has_pair(target: [Pattern], batch: [Rivals], writers: [Worker]) -> Bool {
-  any rivals in batch { rivals.contest(target, writers) }
+spec fn Trial.warns(self, reader: Size, target: [Pattern], writers: [Worker]) -> Bool {
+  @readers.has(reader) and @rivals.contest(target, writers)
+}
+
+// Both writers of one of the batch's pairs supply the reader, and the pair is to be tried on it.
+spec fn has_pair(reader: Size, target: [Pattern], batch: [Trial], writers: [Worker]) -> Bool {
+  any trial in batch { trial.warns(reader, target, writers) }
+}
+
+spec fn are_audiences(audiences: [Audience], contested: [Bool], plan: Plan) -> Bool {
+  audiences.size == plan.writers.size
+    and contested.size == plan.readers.size
+    and every at, writer in plan.writers {
+      audiences[at].is_of(writer.selection, plan.readers, contested)
+    }
 }
 
 spec fn are_misses(misses: [Bool], target: [Pattern], writers: [Worker]) -> Bool {
