@@ -56,6 +56,10 @@ fn Cycle.block_start(self, position: i128) -> i128 {
   require position >= @start
   claim @begins_block(result) and result <= position < result + @spacing
 
+  // Dividing 128-bit numbers is slow, and most comparisons of two workers can do without it.
+  if @spacing == 1 { return position }
+  if position - @start < @spacing { return @start }
+
   position - (position - @start) % @spacing
 }
 
