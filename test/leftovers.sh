@@ -5,13 +5,17 @@ set -eu
 . "$(dirname "$0")/timing"
 ulimit -t 120
 
-if [ "${1:-}" = full ]; then periods=8 side=8192; else periods=1 side=4096; fi
+if [ "${1:-}" = full ]; then
+  steps=4096 periods=8 side=8192
+else
+  steps=2048 periods=1 side=3000
+fi
 
 # The readers take later time steps than those that `old` writes.
 array="array 4096 4096 100_000"
 once="spacing 1 1 1 count 1 1 1"
 tile="writer tile grid 64 64 1 step 64 64 0 start 0 0 0 block 64 64 100_000 $once"
-old="writer old grid 1 1 4096 step 0 0 1 start 0 0 0 block 4096 4096 1 $once"
+old="writer old grid 1 1 $steps step 0 0 1 start 0 0 0 block 4096 4096 1 $once"
 slice="reader slice grid 1 4096 $periods step 0 1 10_000 start 0 0 20_000 block 4096 1 10_000 $once"
 all="reader all start 0 0 0 block 4096 4096 100_000 $once"
 
