@@ -6,9 +6,9 @@ set -eu
 ulimit -t 120
 
 if [ "${1:-}" = full ]; then
-  steps=4096 periods=8 side=8192
+  steps=4096 periods=8 side=8192 ranks=32
 else
-  steps=2048 periods=1 side=3000
+  steps=2048 periods=1 side=3000 ranks=14
 fi
 
 # The readers take later time steps than those that `old` writes.
@@ -45,5 +45,20 @@ measure 0 no_leftovers
 sum=$((sum + milliseconds))
 measure 1 columns
 expect_within columns 2 "$sum"
+
+# Every pair from the two grids collides, and counting its cells takes a while.
+fewer=$((ranks - 1))
+shape="1_000_000_000 1_000_000_000"
+cat > two_grids <<PLAN
+array $shape
+writer w grid $ranks $ranks step 64 64 start 0 0 spacing $((ranks * 64)) $((ranks * 64)) \
+block 64 64 stop $shape
+writer v grid $fewer $fewer step 101 101 start 0 0 spacing $((fewer * 101)) $((fewer * 101)) \
+block 101 101 stop $shape
+PLAN
+measure 1 two_grids
+plain=$milliseconds
+measure 1 --largest-first two_grids
+expect_within two_grids 2 "$plain"
 
 exit "$failed"
