@@ -69,6 +69,18 @@ test "random writers' pairs come in one order" (seed: u64) {
   _ = checked_batches(runs)
 }
 
+// Each further batch may count every pair's cells again.
+test "a million pairs take one batch, even if their counts are over 128 bits" {
+  longest = "{Int.max_value()} {Int.max_value()}"
+  parsed = plan.parse("""
+    array 9 {longest}
+    writer w grid 1415 1 1 step 0 0 0 start 0 0 0 spacing 1 1 1 block 9 {longest} count 1 1 1
+    """)
+
+  var ranking = Ranking.new(parsed.writers, Survey.of(parsed))
+  expect ranking.next_batch(parsed.writers).pairs.size == 1415 * 1414 / 2
+}
+
 test "overlaps go by their whole counts, and equal ones keep their order" {
   counts: List<List<u64>> = [[9], [0, 1], [10], [1, 1], [9], [0, 1]]
   overlaps = List.filled_by(counts.size, writer => {
