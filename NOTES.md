@@ -13,7 +13,8 @@ None.
 6. A cell that's shown to me as unwritten really has no writer.
 7. I never wait for the array's cells, or a worker's blocks, to be visited one by one.
 8. The memory that a run needs grows with the plan's size, and not with the number of collisions. A
-   grid counts as its members. This holds with `--largest-first` too.
+   grid counts as its members. `--largest-first` may add a fixed allowance of 200 MB, which a plan with
+   few collisions doesn't use.
 9. A worker is refused for reaching outside the array just when it selects a cell outside the array.
 10. A worker with a stop selects just those cells of its blocks that lie before the stop on every axis.
 11. A grid's line gets exactly the report and exit code that its members would get, written out in
@@ -55,4 +56,5 @@ None.
 - Every colliding pair, reader and supplier is listed, in the plan's order. With `--largest-first`, the
   pairs and each reader's suppliers go by their exact counts, and equal counts keep the plan's order.
   The readers stay in the plan's order, and a pair still names its earlier writer first.
-- A run with `--largest-first` may take longer, and does so rather than keep every collision in memory.
+- If its collisions don't fit in the allowance, a run with `--largest-first` takes longer, rather than
+  use more memory or write to disk.

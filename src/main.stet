@@ -68,7 +68,7 @@ fn main() -> u8 {
 
   claim cli.read<Options> called
   claim before plan.parse(input) { last io.Reader.read_all returned text and text == input }
-  claim before report.write(_, order, _) {
+  claim before report.write(_, order, _, _) {
     last cli.read<Options> returned given and (order is :largest_first) == given.largest_first
   }
 

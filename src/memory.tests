@@ -1,8 +1,10 @@
-// Writes reports under a limit on memory, which depends only on the size of the plan.
+// Writes reports under a limit on memory, which depends only on the size of the plan and a fixed
+// allowance. The real allowance would hold all of these plans' pairs, so they get a smaller one.
 import random { Rng }
 import tasks
-import ./plan
+import ./plan { Plan }
 import ./plan_text { Axis, plan_text }
+import ./ranking
 import ./report { Order }
 
 // Listing the largest first also takes a batch of pairs, and room to sort it.
@@ -11,13 +13,20 @@ table bytes_per_worker(order: Order) -> Int {
   :largest_first => 4096
 }
 
-// Returns how many colliding pairs the report lists. The text itself isn't kept.
 fn pairs_listed(input: Str, order: Order) -> Int {
   parsed = plan.parse(input)
   memory = bytes_per_worker(order) * (parsed.writers.size + parsed.readers.size)
+  pairs_listed_within(memory, parsed, order, allowance: 0)
+}
+
+// Returns how many colliding pairs the report lists. The text itself isn't kept.
+fn pairs_listed_within(memory: Int, parsed: Plan, order: Order, allowance: Size) -> Int {
   tasks.isolated(limits: tasks.Limits { memory }, () => {
     var pairs = 0
-    _ = report.write(parsed, order, piece => { pairs += piece.utf8_lossy().count(" share ") })
+    _ = report.write(parsed, order, piece => {
+      pairs += piece.utf8_lossy().count(" share ")
+    }, allowance)
+
     pairs
   })
 }
@@ -29,6 +38,31 @@ test "writers that all collide are reported in little memory" {
   }
 
   expect pairs_listed(input, each(Order.all)) == 1024 * 1023 / 2
+}
+
+test "the allowance is in bytes, however long the counts are" {
+  long_axes = each(0, 1, 4, 12)
+  longest = " {Int.max_value()}".repeat(long_axes)
+  (zeros, ones) = (" 0".repeat(long_axes), " 1".repeat(long_axes))
+  var input = "array 9000{longest}\n"
+  for at in 0..400 {
+    input += "writer w{at} start {at}{zeros} spacing 1{ones} block 8000{longest} count 1{ones}\n"
+  }
+
+  // Each long axis adds up to 8 bytes to each of the 32 counts that a batch has for a writer.
+  allowance = 2_000_000
+  memory = 400 * (bytes_per_worker(:largest_first) + 32 * 8 * long_axes) + allowance
+  expect pairs_listed_within(memory, plan.parse(input), :largest_first, allowance) == 400 * 399 / 2
+}
+
+test "a plan with few collisions takes none of the allowance" {
+  parsed = plan.parse("""
+    array 2000
+    writer w grid 1000 step 1 start 0 spacing 1 block 3 count 1
+    """)
+
+  memory = 1000 * bytes_per_worker(:as_planned)
+  expect pairs_listed_within(memory, parsed, :largest_first, ranking.allowance_bytes) == 999 + 998
 }
 
 // Ways in which many writers can collide on a square array.

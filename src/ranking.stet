@@ -8,9 +8,10 @@ import ./plan { Worker, have_axes }
 import ./selection { shared }
 import ./survey { Survey }
 
-// A batch has room for this many pairs for each of the plan's writers. With more room, the writers
-// would be compared less often.
+// A batch has room for this many pairs for each of the plan's writers, and for as many more as fit
+// in a fixed allowance of memory. The more room it has, the less often the writers are compared.
 const batch_pairs_per_writer = 32
+pub const allowance_bytes = 200_000_000
 
 // `ranked` has the same overlaps, with none above a larger one, and equal ones in the same order.
 pub spec fn is_largest_first(ranked: [Overlap], overlaps: [Overlap]) -> Bool {
@@ -149,14 +150,18 @@ pub type Ranking {
   // For each writer, the most cells that it can share with a later one, in a pair that's still to
   // come. That spares most writers from most batches if their counts are alike.
   ceilings: List<Nat>,
+  // How many pairs a batch may hold.
+  room: Size,
 }
 
 pub spec fn Ranking.is_of(self, writers: [Worker]) -> Bool {
   @ceilings.size == writers.size
+    and (@room > 0 or writers.is_empty())
     and every first, ceiling in @ceilings { is_ceiling(ceiling, @reached, writers, first) }
 }
 
-pub fn Ranking.new(writers: [Worker], collisions: Survey) -> Ranking {
+// `allowance` is how many bytes a batch may take beyond what it has for each writer.
+pub fn Ranking.new(writers: [Worker], collisions: Survey, allowance: Size) -> Ranking {
   proved require collisions.counts_rivals(writers)
   claim result.is_of(writers) and result.reached is none
   claim terminates
@@ -173,8 +178,17 @@ pub fn Ranking.new(writers: [Worker], collisions: Survey) -> Ranking {
     survey.no_rivals(writers, first)
   }
 
-  Ranking { ceilings }
+  limbs = ceilings.max_by(ceiling => ceiling.limbs.size)?.limbs.size else 0
+  affordable = batch_pairs_per_writer * writers.size + allowance / bytes_per_pair(limbs)
+
+  // With one place to spare, a batch of all the pairs is never full.
+  Ranking { ceilings, room: Size(min(collisions.pairs() + 1, affordable)) }
 }
+
+// The most that a pair takes in a batch, if its count has up to this many 64-bit limbs. The Pair is
+// 40 bytes, and sorting needs as much again. The limbs may have one spare, and the allocator may
+// round them up to twice their size.
+fn bytes_per_pair(limbs: Size) -> Int { 2 * 40 + 2 * 8 * (limbs + 1) }
 
 // Returns the pairs that follow the last batch's cutoff, in order.
 pub fn Ranking.next_batch(edit self, writers: [Worker]) -> Batch {
@@ -189,6 +203,7 @@ pub fn Ranking.next_batch(edit self, writers: [Worker]) -> Batch {
   turns.sort_with((a, b) => @ceilings[a].compare(@ceilings[b]) > 0)
 
   var batch = Batch {}
+  batch.pairs.reserve(@room)
   for turn, first in turns {
     invariant @is_of(writers) and @reached == old @reached
     invariant batch.is_sound(@reached, writers)
@@ -202,7 +217,7 @@ pub fn Ranking.next_batch(edit self, writers: [Worker]) -> Batch {
 
     best_possible = Pair { first, second: first, count: @ceilings[first] }
     if not best_possible.count.is_zero() and batch.reaches(best_possible) {
-      @ceilings[first] = batch.offer_rivals(first, @reached, writers)
+      @ceilings[first] = batch.offer_rivals(first, @reached, writers, @room)
     }
   }
 
@@ -218,8 +233,14 @@ pub fn Ranking.next_batch(edit self, writers: [Worker]) -> Batch {
 
 // Offers those of a writer's pairs with later ones that follow `reached`. Returns their largest
 // count, which is 0 if there are none.
-fn Batch.offer_rivals(edit self, first: Size, reached: Pair?, writers: [Worker]) -> Nat {
-  proved require first < writers.size, have_axes(writers, writers[first].selection.size)
+fn Batch.offer_rivals(
+  edit self,
+  first: Size,
+  reached: Pair?,
+  writers: [Worker],
+  room: Size,
+) -> Nat {
+  proved require first < writers.size, room > 0, have_axes(writers, writers[first].selection.size)
   proved require @is_sound(reached, writers), every pair in @pairs { pair.first != first }
   claim @is_sound(reached, writers) and is_ceiling(result, reached, writers, first)
   claim every pair in @pairs { pair.first == first or (old @pairs).has(pair) }
@@ -242,7 +263,7 @@ fn Batch.offer_rivals(edit self, first: Size, reached: Pair?, writers: [Worker])
     if reached is some(last) and not last.precedes(pair) { continue }
 
     if pair.count.compare(largest) > 0 { largest = pair.count }
-    @offer(pair, batch_pairs_per_writer * writers.size)
+    @offer(pair, room)
   }
 
   largest

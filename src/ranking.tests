@@ -4,6 +4,7 @@ import ./plan
 data Run { start: Int, end: Int }
 
 // Compares the batches with one sort of all the pairs, and returns how many batches there were.
+// With no allowance, a few writers are enough to fill several.
 fn checked_batches(runs: [Run]) -> Int {
   var input = "array {runs.map(run => run.end).max() else 0}\n", expected = List<Pair>()
   for first, run in runs {
@@ -19,7 +20,8 @@ fn checked_batches(runs: [Run]) -> Int {
   expected.sort_by(pair => (-Int(pair.count.limbs[0]), pair.first, pair.second))
 
   parsed = plan.parse(input)
-  var ranking = Ranking.new(parsed.writers, Survey.of(parsed)), pairs = List<Pair>(), batches = 0
+  var ranking = Ranking.new(parsed.writers, Survey.of(parsed), allowance: 0)
+  var pairs = List<Pair>(), batches = 0
   loop {
     batch = ranking.next_batch(parsed.writers)
     expect batch.pairs.size <= batch_pairs_per_writer * runs.size
@@ -77,7 +79,7 @@ test "a million pairs take one batch, even if their counts are over 128 bits" {
     writer w grid 1415 1 1 step 0 0 0 start 0 0 0 spacing 1 1 1 block 9 {longest} count 1 1 1
     """)
 
-  var ranking = Ranking.new(parsed.writers, Survey.of(parsed))
+  var ranking = Ranking.new(parsed.writers, Survey.of(parsed), allowance_bytes)
   expect ranking.next_batch(parsed.writers).pairs.size == 1415 * 1414 / 2
 }
 

@@ -12,15 +12,24 @@ import ./survey { Survey }
 pub type Order = as_planned | largest_first
 
 // Passes the report to `add` in pieces, since it can have a line for every pair of workers. Returns
-// true if the array is fully covered.
-pub fn write(plan: Plan, order: Order, add: fn([u8]) fails io.Error) -> Bool {
+// true if the array is fully covered. `allowance` is the bytes that ranking the collisions may take
+// whatever the plan's size, which only changes the time.
+pub fn write(
+  plan: Plan,
+  order: Order,
+  add: fn([u8]) fails io.Error,
+  allowance: Size = ranking.allowance_bytes,
+) -> Bool {
   claim if succeeds { result == coverage.is_covered(plan) }
   claim if succeeds { result == coverage.is_written_once(plan) }
   claim if succeeds {
     write_collisions called and write_reader.calls.size == plan.readers.size
   }
 
-  claim before write_collisions(writers, _, given, _) { writers == plan.writers and given == order }
+  claim before write_collisions(writers, _, given, _, _) {
+    writers == plan.writers and given == order
+  }
+
   claim before write_reader(reader, _, writers, given, _) {
     writers == plan.writers
       and given == order
@@ -33,7 +42,7 @@ pub fn write(plan: Plan, order: Order, add: fn([u8]) fails io.Error) -> Bool {
   proof survey.counts_add_up(collisions, plan.writers)
   array = coverage.supply(whole, plan.writers, collisions.pairs() > 0)
   write_summary(plan, array.size, add)
-  write_collisions(plan.writers, collisions, order, add)
+  write_collisions(plan.writers, collisions, order, allowance, add)
   for at, reader in plan.readers {
     supply = coverage.supply(reader.selection, plan.writers, collisions.contested[at])
     write_reader(reader, supply, plan.writers, order, add)
@@ -54,6 +63,7 @@ fn write_collisions(
   writers: [Worker],
   collisions: Survey,
   order: Order,
+  allowance: Size,
   add: fn([u8]) fails io.Error,
 ) {
   proved require collisions.counts_rivals(writers)
@@ -98,7 +108,7 @@ fn write_collisions(
   write_total(collisions.pairs(), add)
   match order {
     :as_planned => write_planned_pairs(writers, collisions, add)
-    :largest_first => write_ranked_pairs(writers, collisions, add)
+    :largest_first => write_ranked_pairs(writers, collisions, allowance, add)
   }
 
   proof overlap.sharers_meet(writers)
@@ -125,7 +135,12 @@ fn write_planned_pairs(writers: [Worker], collisions: Survey, add: fn([u8]) fail
   }
 }
 
-fn write_ranked_pairs(writers: [Worker], collisions: Survey, add: fn([u8]) fails io.Error) {
+fn write_ranked_pairs(
+  writers: [Worker],
+  collisions: Survey,
+  allowance: Size,
+  add: fn([u8]) fails io.Error,
+) {
   proved require collisions.counts_rivals(writers)
   proved require every writer in writers { have_axes(writers, writer.selection.size) }
   claim before write_pair(first, rival, _, _) {
@@ -134,7 +149,7 @@ fn write_ranked_pairs(writers: [Worker], collisions: Survey, add: fn([u8]) fails
 
   claim if succeeds { has_listed_all(writers) }
 
-  var ranked = Ranking.new(writers, collisions)
+  var ranked = Ranking.new(writers, collisions, allowance)
   proof ranking.all_are_pending(writers)
   loop {
     invariant ranked.is_of(writers) and has_listed_up_to(ranked.reached, writers)

@@ -40,14 +40,23 @@ Collisions: 1,026
   w[16,16] and old share 9,834,496 cells, first at [1024, 1024]
 REPORT
 
-# All 523,776 pairs collide, so there are many batches, and every writer has pairs in most of them.
-# The counts are above 2^64, and many are equal.
+# All 523,776 pairs collide. The counts are above 2^64, and many are equal.
 cat > sliding <<'PLAN'
 array 1031 1031 9223372036854775807
 writer w grid 32 32 1 step 1 1 0 start 0 0 0 spacing 0 0 1 block 1000 1000 1 stop 1031 1031 9223372036854775807
 reader r grid 3 3 1 step 505 505 0 start 0 0 0 spacing 0 0 1 block 20 20 1 stop 1031 1031 9223372036854775807
 PLAN
 expect_sorted sliding
+
+# These 3,123,750 pairs take several batches, and most writers have pairs in each. The closer two
+# writers are, the more they share.
+printf '%s\n' "array 9000" "writer w grid 2500 step 1 start 0 spacing 1 block 5000 count 1" > close
+awk 'BEGIN {
+  for (apart = 1; apart < 2500; apart++) for (at = apart; at < 2500; at++)
+    print "  w[" at - apart "] and w[" at "] share " 5000 - apart " cells first at [" at "]"
+}' | cksum > expected
+"$PROGRAM" --largest-first close | grep " share " | tr -d , | cksum | cmp - expected ||
+  { echo "close: the pairs aren't in order"; exit 1; }
 
 # Nobody's start has its rank, so all 8,386,560 pairs tie. That takes a few seconds only because a
 # batch skips the writers that can't be in it.
