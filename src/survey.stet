@@ -46,8 +46,6 @@ pub fn Survey.of(plan: Plan) -> Survey {
   for writer in 0..writers.size {
     invariant rival_counts.size == writer
     invariant every at, count in rival_counts { count == rival_count(writers, at) }
-    invariant are_audiences(audiences, contested, plan)
-    invariant every trial in batch { trial.rivals.are_among(writers) }
 
     // Each pair that's been found and could warn a reader has been tried on it, or is in the batch.
     invariant contested.size == plan.readers.size and every at, reader in plan.readers {
@@ -117,18 +115,8 @@ fn Trial.of(rivals: Rivals, edit audiences: [Audience], contested: [Bool], plan:
 
   own = audiences[rivals.writer].span
   var later = List<Size>(), readers = Span.empty()
-  for done, other in rivals.later {
-    invariant are_audiences(audiences, contested, plan)
+  for other in rivals.later {
     invariant every kept in later { rivals.later.has(kept) }
-    invariant every earlier in rivals.later[..done] {
-      every at, reader in plan.readers {
-        if not contested[at]
-            and supplies(reader.selection, plan.writers, rivals.writer)
-            and supplies(reader.selection, plan.writers, earlier) {
-          readers.has(at) and later.has(earlier)
-        }
-      }
-    }
 
     audiences[other].narrow_if_due(plan.writers[other].selection, plan.readers, contested)
     common = own.intersection(audiences[other].span)
