@@ -167,13 +167,14 @@ fn meets_a_pair(
   for trial in batch {
     invariant are_misses(misses, target, writers)
 
+    Rivals { writer, later } = trial.rivals
     if not trial.readers.has(reader) { continue }
-    if not selection.intersect(target, writers[trial.rivals.writer].selection) { continue }
-    for other in trial.rivals.later {
+    if not selection.intersect(target, writers[writer].selection) { continue }
+    for other in later {
       if misses[other] { continue }
       if selection.intersect(target, writers[other].selection) { return true }
-      misses[other] = true
       audiences[other].note_miss()
+      misses[other] = true
     }
   }
 
