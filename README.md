@@ -39,7 +39,8 @@ Change 199 to 200, and the coverage is full. Take gamma out, and the last line i
     Coverage: not full. No writer for 4,096,000,000,000,000 cells, such as [200, 0].
 
 The exit code is 0 for full coverage, 1 for a collision or a gap, 2 if the plan can't be read, and 3
-if the report can't be written. A closed pipe, as after `| head`, ends it with 141.
+if the report can't be written. Running out of memory ends it with 102, and a closed pipe, as after
+`| head`, with 141.
 
 ### The largest overlaps first
 
@@ -101,21 +102,57 @@ That's 1,024 writers, from `w[0,0]` to `w[31,31]`, and the coverage is full.
 ### Time and memory
 
 The array's size hardly affects the time, but every pair of writers is compared. In one test, 4,096
-disjoint writers took 0.2 seconds, and 65,536 took 41. A pair that shares cells takes up to about
-0.1 ms more for each axis. A reader with a gap usually takes up to 5 times as long as one without, and
-a sparse reader that rarely meets a gap took 13 times as long. A writer that collides is compared
-with the others twice, once for the total and once for the list. That way the memory only grows with
-the plan's size: 4,096 writers that all collide need 4 MB.
+disjoint writers took 0.2 seconds, and 65,536 took 41. Idle writers cost time too: 131,072, with only
+1,000 at work, took 20 seconds. A pair that shares cells takes up to about 0.1 ms more for each axis. A
+writer that collides is compared with the others twice, once for the total and once for the list. That
+way the memory only grows with the plan's size: 4,096 writers that all collide need 4 MB.
+
+Each reader is compared with every writer. 998,001 readers of 1,024 writers took from 3 to 25 seconds,
+depending on the layout.
+
+A reader with a gap usually takes up to 5 times as long as one without, and the worst gap so far cost 17
+times as much. A gap is slow to find on thousands of axes. With every axis at the greatest length, it
+took 13 seconds on 4,000 axes, and 100 on 8,000.
 
 A grid costs as much as its members would with a line each. A million readers of one writer took a
 second and 240 MB, but a million writers would take hours.
 
-With `--largest-first` the memory still goes by the plan's size, at about 3 KB more for each writer.
-The collisions are sorted in batches of up to 32 for each writer, and the writers may be compared again
-for each batch. So a few collisions for each writer cost little or no extra time, but mass collisions
-can cost a lot. 4,096 writers that all collide took 1 second without the option. With it they took 15
-MB, and 1.5 seconds when all the counts were equal, or about 30 when they were mixed. In that last
-case, twice the writers take 8 times as long.
+#### Readers and collisions together
+
+A collision with a writer that supplies no reader doesn't make the readers slow, whatever order the
+writers are in. Here `old` is left over from an earlier job, and the readers take later time steps:
+
+    array 4096 4096 100_000
+    writer tile   grid 64 64 1   step 64 64 0     start 0 0 0       spacing 1 1 1  block 64 64 100_000  count 1 1 1
+    writer old    grid 1 1 4096  step 0 0 1       start 0 0 0       spacing 1 1 1  block 4096 4096 1    count 1 1 1
+    reader slice  grid 1 4096 8  step 0 1 10_000  start 0 0 20_000  spacing 1 1 1  block 4096 1 10_000  count 1 1 1
+
+That has 16,777,216 collisions and 32,768 readers. It takes 12 seconds, or 10 with the writers swapped,
+and 14 with one more reader that `old` does supply, such as one of the whole array.
+
+**One mix stays slow:** when both sides of a mass collision supply readers, and the plan lists the
+readers of one side before and after many of the other's. A reader only counts here until the first pair
+that warns it has been found, so one of the whole array does no harm. But give the plan above two readers
+of `[4095, 4095]` at every step, which only the last tile warns. With one on each side of the `slice`
+line, it takes 135 seconds. Listing such readers next to each other avoids that.
+
+#### With `--largest-first`
+
+The collisions are sorted in batches, and the writers may be compared again for each. A batch takes up
+to about 3 KB for each writer, and up to 200 MB more, however many collisions there are. A plan with few
+collisions takes only what they need, and nothing is written to disk.
+
+A batch holds about 1,700,000 pairs, or fewer if the colliding writers have 2^64 cells or more. If all the
+pairs fit, the option only adds their sorting, which takes a second or so. Two grids of 1,985 writers in
+all, with 984,064 collisions, took 46 seconds and 90 MB, and no less time without the option.
+
+Larger mass collisions can still be slow. 4,096 writers that all collide took 1 second without the
+option. With it they took 2 seconds when all the counts were equal, and 10 when they were mixed. This
+128 x 64 grid has one wrong spacing, and takes 6 seconds without the option, but **80 seconds** and 190 MB
+with it:
+
+    array 100_000 100_000
+    writer w  grid 128 64  step 64 64  start 0 0  spacing 64 64  block 64 64  stop 100_000 100_000
 
 ## What's proved
 
@@ -185,10 +222,14 @@ they're compared, and `--largest-first` may compare them again for each batch.
   arithmetic progressions, on axes up to 2^63 - 1 long.
 - That `--largest-first` changes no line's words and no refusal. Both models are compared in both
   orders, and test/largest_first.sh compares a report of 523,776 collisions with the plain one, sorted.
+  It also checks the order of 3,123,750, which take several batches.
 - That the cell after "such as" is the first unwritten one, when the writers are disjoint.
 - That the memory doesn't grow with the number of collisions. Reports on several kinds of mass
-  collision, with and without readers, have to fit in 1 KB for each worker, or 4 KB with
-  `--largest-first`.
+  collision, with and without readers, have to fit in 1 KB for each worker, or 4 KB and the allowance
+  with `--largest-first`. Those tests use a smaller allowance, and the 200 MB were measured by hand.
 - That the whole program is quick, since the limits above count rounds and tries, and no other work.
   test/large.sh runs writers and readers on arrays that are too large to list, with a time limit.
   test/gap_time.sh compares the times of plans with and without gaps.
+- That leftover writers don't make the readers slow, and that `--largest-first` doesn't double the time
+  for one batch of pairs that are slow to count. test/leftovers.sh, test/reader_time.sh and
+  test/ranking_time.sh compare the times.
