@@ -1,6 +1,6 @@
 // The command line, the input and the help. The tests of whole reports are in cases/.
 import server/scenarios { CommandResult, run_command }
-import ./cases/tool { halves, with_tool }
+import ./cases/tool { expect_report, halves, with_tool }
 
 test "a plan is read from a file or from standard input" with scenarios {
   with_tool(() => {
@@ -39,5 +39,36 @@ test "the help's ragged example is fully covered" with scenarios {
 test "the help explains --largest-first" with scenarios {
   with_tool(() => {
     expect run_command("--help").stdout.contains("--largest-first  list the largest collisions")
+  })
+}
+
+test "a plan from Windows may have tabs, comments and its fields in any order" with scenarios {
+  plan = "\u{feff}# Saved on Windows.\r\n"
+    + "array 1_000 004\r\n\r\n"
+    + "reader even\tcount 1 1\tblock 3 1\tspacing 1 1\tstart 997 2\r\n"
+    + "writer even start 0 0 spacing 2 1 block 1 4 count 500 1 # writer x\r\n"
+    + "writer odd block 1 4 count 499 1 start 1 0 spacing 2 1"
+
+  expect_report(plan, 1, """
+    Array: 1,000 x 4 (4,000 cells)
+    Workers: 2 writers, 1 reader
+
+    Collisions: none
+
+    Reader even: 3 cells
+      even supplies 1 cell, first at [998, 2]
+      odd supplies 1 cell, first at [997, 2]
+      No writer for 1 cell, such as [999, 2].
+
+    Coverage: not full. No writer for 4 cells, such as [999, 0].
+    """)
+}
+
+test "standard input doesn't stand in for a file that's missing" with scenarios {
+  with_tool(() => {
+    expect run_command(
+      "absent.plan",
+      input: "array 1\nwriter a start 0 spacing 1 block 1 count 1\n",
+    ) == CommandResult { exit_code: 2, stderr: "slices: \"absent.plan\": no such file or folder\n" }
   })
 }

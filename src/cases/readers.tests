@@ -210,3 +210,71 @@ test "a reader of the whole array is the only one that's warned of leftovers" wi
   expect_report(plan, 1, report)
   expect_largest_first(plan, 1, report)
 }
+
+test "blocks that overlap within one worker count each cell once" with scenarios {
+  plan = """
+    array 12
+    writer a start 0 spacing 2 block 5 count 3
+    writer b start 9 spacing 0 block 3 count 4
+    reader r start 7 spacing 1 block 3 count 2
+    """
+
+  expect_report(plan, 0, """
+    Array: 12 (12 cells)
+    Workers: 2 writers, 1 reader
+
+    Collisions: none
+
+    Reader r: 4 cells
+      a supplies 2 cells, first at [7]
+      b supplies 2 cells, first at [9]
+
+    Coverage: full. Every cell has exactly one writer.
+    """)
+}
+
+test "a reader and a writer whose spacings drift apart" with scenarios {
+  plan = """
+    array 4000000000
+    writer w start 5 spacing 1000003 block 400000 count 3000
+    reader r start 77 spacing 999983 block 123456 count 3000
+    """
+
+  expect_report(plan, 1, """
+    Array: 4,000,000,000 (4,000,000,000 cells)
+    Workers: 1 writer, 1 reader
+
+    Collisions: none
+
+    Reader r: 370,368,000 cells
+      w supplies 280,613,832 cells, first at [77]
+      No writer for 89,754,168 cells, such as [4000009].
+
+    Coverage: not full. No writer for 2,800,000,000 cells, such as [0].
+    """)
+}
+
+test "a reader of the whole array has the array's collisions and gaps" with scenarios {
+  plan = """
+    array 13
+    writer low start 0 spacing 1 block 5 count 1
+    writer high start 4 spacing 1 block 5 count 1
+    reader all start 0 spacing 1 block 13 count 1
+    """
+
+  expect_report(plan, 1, """
+    Array: 13 (13 cells)
+    Workers: 2 writers, 1 reader
+
+    Collisions: 1
+      low and high share 1 cell, first at [4]
+
+    Reader all: 13 cells
+      low supplies 5 cells, first at [0]
+      high supplies 5 cells, first at [4]
+      Some of these writers collide, so their counts may overlap and hide gaps.
+      No writer for at least 3 cells, such as [9].
+
+    Coverage: not full. Writers collide. No writer for at least 3 cells, such as [9].
+    """)
+}

@@ -42,3 +42,46 @@ test "a grid of 2^64 members is refused" with scenarios {
 
   expect_refusal(plan, "line 2: a plan's grids may have at most 1,000,000 members in all")
 }
+
+test "a comment can't hide a writer behind a carriage return" with scenarios {
+  plan = """
+    array 10
+    writer a start 0 spacing 1 block 10 count 1
+    # the last\rwriter b start 0 spacing 1 block 1 count 1
+    """
+
+  expect_refusal(plan, "line 3: the comment goes on after a carriage return")
+}
+
+test "a lone worker's name is checked before its fields" with scenarios {
+  plan = """
+    array 10
+    writer a start 0 spacing 1 block 1 count 1
+    writer a start 0 stride 2
+    """
+
+  expect_refusal(plan, `line 3: there's already a writer named "a"`)
+}
+
+test "a member's name is checked before its selection" with scenarios {
+  plan = """
+    array 10
+    writer w[1] start 0 spacing 1 block 1 count 1
+    writer w grid 2 step 50 start 1 spacing 1 block 1 count 1
+    """
+
+  expect_refusal(plan, `line 3: there's already a writer named "w[1]"`)
+}
+
+test "a grid's fields are checked before its members' names" with scenarios {
+  taken = """
+    array 10
+    writer w start 0 spacing 1 block 1 count 1
+    writer w[0] start 1 spacing 1 block 1 count 1
+    """
+
+  expect_refusal("{taken}\nwriter w grid 2 step 1 start 0", "line 4: spacing is missing")
+
+  // Without the word "grid", the line is a lone worker's, even if it has a step.
+  expect_refusal("{taken}\nwriter w step 1 start 0", `line 4: there's already a writer named "w"`)
+}
