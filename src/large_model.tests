@@ -4,7 +4,7 @@
 import big { Nat }
 import random { Rng }
 import ./plan
-import ./plan_text { Axis, plan_text }
+import ./plan_text { Axis, plan_text, run }
 import ./report { Order }
 
 data Progression { first: i128, stride: i128, last: i128 }
@@ -95,8 +95,6 @@ fn Model.scaled(self, axes: [Axis]) -> List<Axis> {
     stop: axes[at].stop.map(stop => stop * @units[at]),
   })
 }
-
-fn run(start: Int, length: Int) -> Axis { Axis { start, spacing: 1, block: length, count: 1 } }
 
 fn cell_count(count: Nat) -> Text {
   if count == Nat.from_u64(1) { "1 cell" } else { "{count.decimal().with_commas()} cells" }

@@ -3,7 +3,7 @@
 import random { Rng }
 import tasks
 import ./plan { Plan }
-import ./plan_text { Axis, plan_text }
+import ./plan_text { Axis, boxes_meet, plan_text, run }
 import ./ranking
 import ./report { Order }
 
@@ -70,8 +70,6 @@ type Mistake = same_rows | rows_and_columns | nested | wide_halos
 
 const side = 1000
 
-fn run(start: Int, length: Int) -> Axis { Axis { start, spacing: 1, block: length, count: 1 } }
-
 fn Mistake.writer(self, rank: Int) -> List<Axis> {
   // The array's right half has no writer, so there's also a gap to find.
   half = run(0, side / 2)
@@ -89,10 +87,6 @@ fn random_run(edit rng: Rng) -> Axis {
   if rng.below(2) == 0 { run(0, side) } else { run(rng.below(side), 1) }
 }
 
-fn runs_meet(a: Axis, b: Axis) -> Bool {
-  a.start < b.start + b.block and b.start < a.start + a.block
-}
-
 test "however the writers collide, the memory goes by the number of workers" {
   mistake = each(Mistake.all)
   var rng = random.new(1)
@@ -101,9 +95,7 @@ test "however the writers collide, the memory goes by the number of workers" {
   readers = List.filled_by(each(0, 200), _ => List.filled_by(2, _ => random_run(edit rng)))
 
   var pairs = 0
-  for at, a in writers {
-    pairs += writers[..at].count(b => runs_meet(a[0], b[0]) and runs_meet(a[1], b[1]))
-  }
+  for at, a in writers { pairs += writers[..at].count(b => boxes_meet(a, b)) }
 
   input = plan_text(edit rng, [side, side], writers, readers)
   expect pairs_listed(input, each(Order.all)) == pairs

@@ -1,3 +1,8 @@
+// The tests of selections and plans build their patterns with this.
+pub fn strided(start: Int, spacing: Int, block: Int, count: Int) -> Pattern {
+  Pattern.of(Blocks { start, spacing, block, count }, Int.max_value()) else panic("it fits")
+}
+
 type Small = Int where 0 <= it <= 9
 type Stop = Int where 0 <= it <= 40
 

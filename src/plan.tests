@@ -1,6 +1,4 @@
-fn strided(start: Int, spacing: Int, block: Int, count: Int) -> Pattern {
-  Pattern.of(Blocks { start, spacing, block, count }, Int.max_value()) else panic("it fits")
-}
+import ./pattern { strided }
 
 const sample = """
   # Two axes.

@@ -1,7 +1,22 @@
-// Writes plans for the tests that compare whole reports with a model.
+// Describes workers, and writes plans of them, for the tests that compare the program with a model.
 import random { Rng }
 
 pub data Axis { start: Int, spacing: Int, block: Int, count: Int?, stop: Int? = none }
+
+// A single block.
+pub fn run(start: Int, length: Int) -> Axis { Axis { start, spacing: 1, block: length, count: 1 } }
+
+// A box is a worker with a `run` of at least one position on each axis.
+pub fn boxes_meet(a: [Axis], b: [Axis]) -> Bool {
+  for at, first in a {
+    second = b[at]
+    if first.start >= second.start + second.block or second.start >= first.start + first.block {
+      return false
+    }
+  }
+
+  true
+}
 
 // The writers are named w0, w1 and so on, and the readers r0, r1 and so on. The layout is random,
 // so every way of writing a valid plan has to be accepted.

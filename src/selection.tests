@@ -1,8 +1,4 @@
-import ./pattern { Blocks }
-
-fn strided(start: Int, spacing: Int, block: Int, count: Int) -> Pattern {
-  Pattern.of(Blocks { start, spacing, block, count }, Int.max_value()) else panic("it fits")
-}
+import ./pattern { strided }
 
 test "selections meet only if they meet on every axis" {
   evens = strided(0, 2, 1, 6)

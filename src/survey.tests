@@ -1,17 +1,8 @@
 import random { Rng }
 import ./plan
-import ./plan_text { Axis, plan_text }
+import ./plan_text { Axis, boxes_meet, plan_text, run }
 
 const side = 400
-
-fn run(start: Int, length: Int) -> Axis { Axis { start, spacing: 1, block: length, count: 1 } }
-
-fn boxes_meet(a: [Axis], b: [Axis]) -> Bool {
-  a[0].start < b[0].start + b[0].block
-    and b[0].start < a[0].start + a[0].block
-    and a[1].start < b[1].start + b[1].block
-    and b[1].start < a[1].start + a[1].block
-}
 
 // Columns take the array's left half, and leftover rows its top half. Most readers lie in the
 // columns alone. The rest are small and may be anywhere, so few of the pairs can warn them.
