@@ -1,7 +1,10 @@
-fn grid_of(sizes: [Natural], most: Natural) -> Grid? { Grid.of(sizes, sizes.map(_ => 0), most) }
+// Grid.of requires this, and a plan with a size of 0 is refused before it gets there.
+type GridSize = Natural where it > 0
+
+fn grid_of(sizes: [GridSize], most: Natural) -> Grid? { Grid.of(sizes, sizes.map(_ => 0), most) }
 
 test "each place has one member, and the last axis changes fastest" {
-  sizes: List<Natural> = [each(1..4), each(1..4), each(1..4)]
+  sizes: List<GridSize> = [each(1..4), each(1..4), each(1..4)]
   var places = List<List<Natural>>()
   for first in 0..sizes[0] {
     for second in 0..sizes[1] {
