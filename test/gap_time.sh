@@ -3,16 +3,11 @@
 # reader's suppliers does. This draws layouts that are fully covered, breaks each in several ways,
 # and compares the CPU times of the built program, $PROGRAM. Pass a number to draw other layouts.
 set -eu
+. "$(dirname "$0")/helpers"
 ulimit -t 60
 
 most_times_slower=15
 seed=${1:-1}
-
-# Sets `drawn` to a number from $1 to $2.
-draw() {
-  seed=$((seed * 48271 % 2147483647))
-  drawn=$(($1 + seed % ($2 - $1 + 1)))
-}
 
 # Writers take blocks in turn, for some rounds. Readers do too, but their blocks are another size.
 draw_layout() {
@@ -60,28 +55,17 @@ plan() {
   done
 }
 
-# Runs the plan with the mistake $1, expects the exit code $2, and sets `milliseconds`.
-measure() {
-  plan "$1" > plan
-  code=0
-  ("$PROGRAM" plan > out || code=$?; times > cpu; exit "$code") || code=$?
-  [ "$code" = "$2" ] || { echo "$1: expected exit code $2, but got $code"; exit 1; }
-  milliseconds=$(awk -F '[ms ]+' 'NR == 2 { printf "%d", (($1 + $3) * 60 + $2 + $4) * 1000 }' cpu)
-}
-
-failed=0
 for layout in 1 2 3; do
   draw_layout
-  measure none 0
+  plan none > covered
+  measure_into out 0 covered
   covered=$milliseconds
   for mistake in missing starts_late stops_early all_stop_early uneven_ends short_block pauses \
     short_block_later; do
-    measure "$mistake" 1
+    plan "$mistake" > "$mistake"
+    measure_into out 1 "$mistake"
     grep -q "^  No writer for " out || { echo "$mistake: no reader has a gap"; exit 1; }
-    if [ "$milliseconds" -gt $((most_times_slower * covered + 100)) ]; then
-      echo "layout $layout, $mistake: $milliseconds ms, against $covered ms when it's covered"
-      failed=1
-    fi
+    expect_within "layout $layout, $mistake" "$most_times_slower" "$covered"
   done
 done
 

@@ -1,16 +1,10 @@
 #!/bin/sh
 # Runs the built program, $PROGRAM, on the largest grids.
 set -eu
+. "$(dirname "$0")/helpers"
 
 # Each run takes a second or two. One that makes a refused grid's members is stopped.
 ulimit -t 20
-
-# Checks a plan, saves the report in the file out, and tests the exit code.
-expect_exit() {
-  code=0
-  "$PROGRAM" "$2" > out 2> err || code=$?
-  [ "$code" = "$1" ] || { echo "$2: expected exit code $1, but got $code"; cat err; exit 1; }
-}
 
 expect_refusal() {
   expect_exit 2 "$1"

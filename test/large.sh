@@ -1,16 +1,10 @@
 #!/bin/sh
 # Runs the built program, $PROGRAM, on arrays that are far too large to list.
 set -eu
+. "$(dirname "$0")/helpers"
 
 # Each run takes a second or so. One that visits cells or blocks is stopped, and fails the test.
 ulimit -t 20
-
-# Checks a plan, saves the report in the file out, and tests the exit code.
-expect_exit() {
-  code=0
-  "$PROGRAM" "$2" > out || code=$?
-  [ "$code" = "$1" ] || { echo "$2: expected exit code $1, but got $code"; exit 1; }
-}
 
 expect_line() {
   grep -qxF -- "$1" out || { echo "expected '$1', but the report ends:"; tail out; exit 1; }

@@ -2,7 +2,7 @@
 # Times the built program, $PROGRAM, on plans in which an earlier job's grid is left over. Pass
 # `full` to run them at the sizes that were reported as slow.
 set -eu
-. "$(dirname "$0")/timing"
+. "$(dirname "$0")/helpers"
 ulimit -t 120
 
 if [ "${1:-}" = full ]; then

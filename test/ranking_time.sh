@@ -3,7 +3,7 @@
 # jobs that deal out one array in blocks of different sizes, and compares the CPU times of the built
 # program, $PROGRAM, with the option and without. Pass a number to draw other layouts.
 set -eu
-. "$(dirname "$0")/timing"
+. "$(dirname "$0")/helpers"
 ulimit -t 60
 
 seed=${1:-1}

@@ -4,7 +4,7 @@
 # that collide with all of its writers, and compares the CPU times of the built program, $PROGRAM.
 # Pass a number to draw other layouts.
 set -eu
-. "$(dirname "$0")/timing"
+. "$(dirname "$0")/helpers"
 ulimit -t 60
 
 most_times_slower=3
