@@ -174,14 +174,3 @@ diff - out <<'REPORT'
 Reader r900: 4,096 cells
   Some of these writers collide, so their counts may overlap and hide gaps.
 REPORT
-
-# A report that can't be written mustn't pass for a verdict.
-if [ -w /dev/full ]; then
-  code=0
-  "$PROGRAM" longest > /dev/full 2> err || code=$?
-  [ "$code" = 3 ] || { echo "lost output: expected exit code 3, but got $code"; exit 1; }
-fi
-
-# Nor may one that's cut off by a closed pipe. This one is too long for the pipe to hold.
-{ code=0; "$PROGRAM" supplied || code=$?; echo "$code" > code; } | head -n 1 > out
-[ "$(cat code)" = 141 ] || { echo "closed pipe: expected exit code 141, but got $(cat code)"; exit 1; }

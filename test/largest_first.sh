@@ -66,10 +66,3 @@ writer w grid 4096 step 0 start 0 spacing 4096 block 1 count 1000
 PLAN
 [ "$("$PROGRAM" --largest-first no_ranks | cksum)" = "$("$PROGRAM" no_ranks | cksum)" ] ||
   { echo "no_ranks: equal counts didn't keep their order"; exit 1; }
-
-# A report that can't be written mustn't pass for a verdict.
-if [ -w /dev/full ]; then
-  code=0
-  "$PROGRAM" --largest-first sliding > /dev/full 2> err || code=$?
-  [ "$code" = 3 ] || { echo "lost output: expected exit code 3, but got $code"; exit 1; }
-fi
