@@ -231,5 +231,5 @@ they're compared, and `--largest-first` may compare them again for each batch.
   test/large.sh runs writers and readers on arrays that are too large to list, with a time limit.
   test/gap_time.sh compares the times of plans with and without gaps.
 - That leftover writers don't make the readers slow, and that `--largest-first` doesn't double the time
-  for one batch of pairs that are slow to count. test/leftovers.sh, test/reader_time.sh and
+  for one batch of pairs that are slow to count. test/reader_time.sh and
   test/ranking_time.sh compare the times.

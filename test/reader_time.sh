@@ -1,11 +1,11 @@
 #!/bin/sh
 # Readers and collisions that have nothing to do with each other should take about the sum of their
-# times, whatever order the writers are in. This draws a job with its readers, and leftover writers
-# that collide with all of its writers, and compares the CPU times of the built program, $PROGRAM.
-# Pass a number to draw other layouts.
+# times, whatever order the writers are in. This compares the CPU times of the built program,
+# $PROGRAM, on jobs with readers, and with leftover writers that collide with all of the job's.
+# Pass a number to draw other layouts, or set FULL_SIZE to enlarge the two fixed ones.
 set -eu
 . "$(dirname "$0")/helpers"
-ulimit -t 60
+if [ -n "${FULL_SIZE:-}" ]; then ulimit -t 120; else ulimit -t 60; fi
 
 most_times_slower=3
 seed=${1:-1}
@@ -67,8 +67,8 @@ readers() {
   esac
 }
 
-for layout in 1 2; do
-  draw_layout "$layout"
+check_drawn_layout() {
+  draw_layout "$1"
   array="array $side $side $steps"
   { echo "$array"; cat tiles old; } > no_readers
   { echo "$array"; tiles_from "$late"; cat old lines; } > no_collisions
@@ -81,9 +81,59 @@ for layout in 1 2; do
     for extra in none all_around probe; do
       { echo "$array"; writers "$order"; readers "$extra"; } > plan
       measure 1 plan
-      expect_within "layout $layout, $order, extra readers: $extra" "$most_times_slower" "$sum"
+      expect_within "layout $1, $order, extra readers: $extra" "$most_times_slower" "$sum"
     done
   done
-done
+}
+
+# Leftovers write the first $1 time steps, and the readers take $2 later periods. Neither the order
+# of the writers nor a reader of the whole array may double the time.
+check_tiles() {
+  array="array 4096 4096 100_000"
+  once="spacing 1 1 1 count 1 1 1"
+  tile="writer tile grid 64 64 1 step 64 64 0 start 0 0 0 block 64 64 100_000 $once"
+  old="writer old grid 1 1 $1 step 0 0 1 start 0 0 0 block 4096 4096 1 $once"
+  slice="reader slice grid 1 4096 $2 step 0 1 10_000 start 0 0 20_000 block 4096 1 10_000 $once"
+  all="reader all start 0 0 0 block 4096 4096 100_000 $once"
+
+  printf '%s\n' "$array" "$old" "$tile" "$slice" > old_first
+  printf '%s\n' "$array" "$tile" "$old" "$slice" > old_last
+  printf '%s\n' "$array" "$tile" "$old" "$slice" "$all" > read_whole
+  measure 1 old_first
+  swapped=$milliseconds
+  for plan in old_last read_whole; do
+    measure 1 "$plan"
+    expect_within "$plan" 2 "$swapped"
+  done
+}
+
+# Each of $1 readers meets each of $1 columns, and each column collides with $1 leftover rows.
+check_columns() {
+  once="spacing 1 1 count 1 1"
+  cat > columns <<PLAN
+array $((2 * $1)) $1
+writer col grid 1 $1 step 0 1 start 0 0 block $((2 * $1)) 1 $once
+writer old grid $1 1 step 1 0 start 0 0 block 1 $1 $once
+reader row grid $1 1 step 1 0 start $1 0 block 1 $1 $once
+PLAN
+  grep -v "^reader" columns > no_readers
+  grep -v "^writer old" columns > no_leftovers
+  measure 1 no_readers
+  sum=$milliseconds
+  measure 0 no_leftovers
+  sum=$((sum + milliseconds))
+  measure 1 columns
+  expect_within columns 2 "$sum"
+}
+
+check_drawn_layout 1
+check_drawn_layout 2
+if [ -n "${FULL_SIZE:-}" ]; then
+  check_tiles 4096 8
+  check_columns 8192
+else
+  check_tiles 2048 1
+  check_columns 3000
+fi
 
 exit "$failed"
