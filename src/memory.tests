@@ -1,5 +1,6 @@
 // Writes reports under a limit on memory, which depends only on the size of the plan and a fixed
 // allowance. The real allowance would hold all of these plans' pairs, so they get a smaller one.
+// test/memory.sh holds the built program to the real one.
 import random { Rng }
 import tasks
 import ./plan { Plan }
