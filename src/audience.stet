@@ -1,5 +1,5 @@
 // Narrows down the readers that a writer's collisions could warn, so that a mass collision isn't
-// tried on all the others.
+// tried on all the others. The top of warnings.stet has the whole scheme.
 import ./pattern { Pattern }
 import ./plan { Worker, have_axes }
 import ./selection { meet }
@@ -28,7 +28,7 @@ pub type Audience {
   // Any reader outside this span that the writer supplies has been warned already.
   pub readonly span: Span,
   // How many more comparisons with readers may be wasted before the span is narrowed.
-  patience: Size,
+  misses_left: Size,
 }
 
 pub spec fn Audience.is_of(self, writer: [Pattern], readers: [Worker], contested: [Bool]) -> Bool {
@@ -40,12 +40,12 @@ pub spec fn Audience.is_of(self, writer: [Pattern], readers: [Worker], contested
 }
 
 pub fn Audience.new(readers: Size) -> Audience {
-  Audience { span: Span { low: 0, high: readers }, patience: readers }
+  Audience { span: Span { low: 0, high: readers }, misses_left: readers }
 }
 
 // The writer was compared with a reader that it doesn't supply.
 pub fn Audience.note_miss(edit self) {
-  if @patience > 0 { @patience -= 1 }
+  if @misses_left > 0 { @misses_left -= 1 }
 }
 
 // Narrowing can take a comparison with each reader in the span, so it's only due once as many have
@@ -54,13 +54,13 @@ pub fn Audience.narrow_if_due(edit self, writer: [Pattern], readers: [Worker], c
   proved require @is_of(writer, readers, contested), have_axes(readers, writer.size)
   claim @is_of(writer, readers, contested)
 
-  if @patience > 0 { return }
+  if @misses_left > 0 { return }
   var low = @span.low, high = @span.high
   while low < high and not may_warn(writer, readers[low], contested[low]) { low += 1 }
   while low < high and not may_warn(writer, readers[high - 1], contested[high - 1]) { high -= 1 }
 
   @span = Span { low, high }
-  @patience = high - low
+  @misses_left = high - low
 }
 
 fn may_warn(writer: [Pattern], reader: Worker, is_contested: Bool) -> Bool {
