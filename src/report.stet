@@ -1,12 +1,13 @@
-// Words the findings about a plan.
-import big { Nat }
+// Chooses a report's lines and their order. Its claims say that each pair, reader and supplier is
+// listed once, and in its place. The lines' words are in wording.stet.
 import io
-import ./coverage { Coverage, Gaps, Supply }
+import ./coverage { Supply }
 import ./overlap { Overlap }
 import ./plan { Plan, Worker, have_axes }
 import ./ranking { Pair, Ranking }
 import ./selection { Cell, meet, selects }
 import ./survey { Survey }
+import ./wording { write_pair, write_suppliers, write_total }
 
 // How the collisions, and each reader's suppliers, are listed.
 pub type Order = as_planned | largest_first
@@ -41,22 +42,15 @@ pub fn write(
   proof coverage.full_array(plan, whole)
   proof survey.counts_add_up(collisions, plan.writers)
   array = coverage.supply(whole, plan.writers, collisions.pairs() > 0)
-  write_summary(plan, array.size, add)
+  wording.write_summary(plan, array.size, add)
   write_collisions(plan.writers, collisions, order, allowance, add)
   for at, reader in plan.readers {
     supply = coverage.supply(reader.selection, plan.writers, collisions.contested[at])
     write_reader(reader, supply, plan.writers, order, add)
   }
 
-  add("\nCoverage: {verdict(array.coverage)}\n")
+  wording.write_verdict(array.coverage, add)
   array.coverage is :full
-}
-
-fn write_summary(plan: Plan, size: Nat, add: fn([u8]) fails io.Error) {
-  lengths = plan.shape.map(length => length.with_commas()).join(" x ")
-  add("Array: {lengths} ({cells(size)})\n")
-  writers = plan.writers.size.with_noun("writer", "writers")
-  add("Workers: {writers}, {plan.readers.size.with_noun("reader", "readers")}\n")
 }
 
 fn write_collisions(
@@ -217,10 +211,6 @@ spec fn has_not_reached(first: Int, second: Int) -> Bool {
   }
 }
 
-fn write_total(pairs: i128, add: fn([u8]) fails io.Error) {
-  add("\nCollisions: {if pairs == 0 { "none" } else { pairs.text().with_commas() }}\n")
-}
-
 // Lists one writer's collisions with the writers that come after it.
 fn write_rivals(first: Size, writers: [Worker], add: fn([u8]) fails io.Error) {
   proved require first < writers.size, have_axes(writers, writers[first].selection.size)
@@ -256,14 +246,6 @@ fn write_rivals(first: Size, writers: [Worker], add: fn([u8]) fails io.Error) {
   }
 }
 
-fn write_pair(first: Size, rival: Overlap, writers: [Worker], add: fn([u8]) fails io.Error) {
-  proved require first < rival.writer < writers.size
-  proved require rival.is_true(writers[first].selection, writers)
-
-  names = "{writers[first].name} and {writers[rival.writer].name}"
-  add("  {names} share {cells(rival.count)}, first at {rival.cell}\n")
-}
-
 fn write_reader(
   reader: Worker,
   supply: Supply,
@@ -281,41 +263,11 @@ fn write_reader(
     }
   }
 
-  add("\nReader {reader.name}: {cells(supply.size)}\n")
+  wording.write_reader_heading(reader, supply.size, add)
   match order {
     :as_planned => write_suppliers(supply.suppliers, writers, add)
     :largest_first => write_suppliers(ranking.largest_first(supply.suppliers), writers, add)
   }
 
-  match supply.coverage {
-    :full => {}
-    :gaps(gaps) => add("  No writer for {describe(gaps)}.\n")
-    :contested(at_least) => {
-      add("  Some of these writers collide, so their counts may overlap and hide gaps.\n")
-      if at_least is some(gaps) { add("  No writer for at least {describe(gaps)}.\n") }
-    }
-  }
-}
-
-fn write_suppliers(suppliers: [Overlap], writers: [Worker], add: fn([u8]) fails io.Error) {
-  proved require every each in suppliers { each.writer < writers.size }
-
-  for each in suppliers {
-    add("  {writers[each.writer].name} supplies {cells(each.count)}, first at {each.cell}\n")
-  }
-}
-
-fn verdict(array: Coverage) -> Text {
-  match array {
-    :full => "full. Every cell has exactly one writer."
-    :gaps(gaps) => "not full. No writer for {describe(gaps)}."
-    :contested(none) => "not full. Writers collide, which may hide gaps."
-    :contested(some(gaps)) => "not full. Writers collide. No writer for at least {describe(gaps)}."
-  }
-}
-
-fn describe(gaps: Gaps) -> Text { "{cells(gaps.count)}, such as {gaps.cell}" }
-
-fn cells(count: Nat) -> Text {
-  "{count.decimal().with_commas()} {if count.to_u64() == 1 { "cell" } else { "cells" }}"
+  wording.write_warning_and_gaps(supply.coverage, add)
 }
