@@ -1,5 +1,7 @@
 // Chooses a report's lines and their order. Its claims say that each pair, reader and supplier is
 // listed once, and in its place. The lines' words are in wording.stet.
+part proofs/report
+
 import io
 import ./coverage { Supply }
 import ./overlap { Overlap }
@@ -13,8 +15,10 @@ import ./wording { write_pair, write_suppliers, write_total }
 pub type Order = as_planned | largest_first
 
 // Passes the report to `add` in pieces, since it can have a line for every pair of workers. Returns
-// true if the array is fully covered. `allowance` is the bytes that ranking the collisions may take
-// whatever the plan's size, which only changes the time.
+// true if the array is fully covered.
+//
+// Only tests pass `allowance`. It's the memory, in bytes, that ranking the collisions may take
+// beyond what the plan's size allows. A smaller one gives the same report, but may take longer.
 pub fn write(
   plan: Plan,
   order: Order,
@@ -74,8 +78,8 @@ fn write_collisions(
   // The pairs are in the order that was asked for, so none is listed twice.
   claim before write_pair(first, rival, _, _) {
     match order {
-      :as_planned => has_not_reached(first, rival.writer)
-      :largest_first => is_below_all(rival.count.value(), first, rival.writer)
+      :as_planned => keeps_plan_order(first, rival.writer)
+      :largest_first => keeps_largest_first_order(rival.count.value(), first, rival.writer)
     }
   }
 
@@ -111,7 +115,7 @@ fn write_collisions(
 fn write_planned_pairs(writers: [Worker], collisions: Survey, add: fn([u8]) fails io.Error) {
   proved require collisions.counts_rivals(writers)
   proved require every writer in writers { have_axes(writers, writer.selection.size) }
-  claim before write_pair(first, rival, _, _) { has_not_reached(first, rival.writer) }
+  claim before write_pair(first, rival, _, _) { keeps_plan_order(first, rival.writer) }
   claim if succeeds { has_listed_all(writers) }
 
   for first, count in collisions.rival_counts {
@@ -129,6 +133,41 @@ fn write_planned_pairs(writers: [Worker], collisions: Survey, add: fn([u8]) fail
   }
 }
 
+// Lists one writer's collisions with the writers that come after it.
+fn write_rivals(first: Size, writers: [Worker], add: fn([u8]) fails io.Error) {
+  proved require first < writers.size, have_axes(writers, writers[first].selection.size)
+  claim before write_pair(writer, rival, _, _) {
+    writer == first and keeps_plan_order(first, rival.writer)
+  }
+
+  claim if succeeds { keeps_plan_order(first + 1, 0) }
+  claim if succeeds { write_pair.calls.size == survey.rival_count(writers, first) }
+  claim if succeeds {
+    every second in first + 1..writers.size {
+      if meet(writers[first].selection, writers[second].selection) { was_listed(first, second) }
+    }
+  }
+
+  axes = writers[first].selection
+  rivals = overlap.overlaps(axes, writers, first + 1)
+  for at, rival in rivals {
+    invariant keeps_plan_order(
+      first,
+      if at < rivals.size { rivals[at].writer } else { writers.size },
+    )
+
+    write_pair(first, rival, writers, add)
+  }
+
+  prove every second in first + 1..writers.size {
+    if meet(axes, writers[second].selection) {
+      any rival in rivals { rival.writer == second }
+    }
+  } by {
+    overlap.is_listed(rivals, axes, writers, first + 1, second)
+  }
+}
+
 fn write_ranked_pairs(
   writers: [Worker],
   collisions: Survey,
@@ -138,7 +177,7 @@ fn write_ranked_pairs(
   proved require collisions.counts_rivals(writers)
   proved require every writer in writers { have_axes(writers, writer.selection.size) }
   claim before write_pair(first, rival, _, _) {
-    is_below_all(rival.count.value(), first, rival.writer)
+    keeps_largest_first_order(rival.count.value(), first, rival.writer)
   }
 
   claim if succeeds { has_listed_all(writers) }
@@ -164,85 +203,6 @@ fn write_ranked_pairs(
       proof ranking.none_is_pending(batch.previous(batch.pairs.size, start), writers)
       return
     }
-  }
-}
-
-spec fn has_listed_all(writers: [Worker]) -> Bool {
-  write_pair.calls.size == survey.pairs_before(writers, writers.size)
-    and every second in 0..writers.size {
-      every first in 0..second {
-        if meet(writers[first].selection, writers[second].selection) { was_listed(first, second) }
-      }
-    }
-}
-
-// With the largest first, the pairs up to `reached` have been listed, and no others.
-spec fn has_listed_up_to(reached: Pair?, writers: [Worker]) -> Bool {
-  write_pair.calls.size + ranking.pending_count(reached, writers)
-      == survey.pairs_before(writers, writers.size)
-    and (every write_pair(writer, rival, _, _) returned _ {
-      reached is some(last) and not last.is_above(rival.count.value(), writer, rival.writer)
-    })
-    and every second in 0..writers.size {
-      every first in 0..second {
-        if meet(writers[first].selection, writers[second].selection) {
-          was_listed(first, second) or ranking.is_pending(reached, writers, first, second)
-        }
-      }
-    }
-}
-
-// Each pair so far has a larger count, or the same one and an earlier place in the plan's order.
-spec fn is_below_all(count: Int, first: Int, second: Int) -> Bool {
-  every write_pair(writer, rival, _, _) returned _ {
-    rival.count.value() > count
-      or (rival.count.value() == count
-        and (writer < first or (writer == first and rival.writer < second)))
-  }
-}
-
-spec fn was_listed(first: Int, second: Int) -> Bool {
-  any write_pair(writer, rival, _, _) returned _ { writer == first and rival.writer == second }
-}
-
-spec fn has_not_reached(first: Int, second: Int) -> Bool {
-  every write_pair(writer, rival, _, _) returned _ {
-    writer < first or (writer == first and rival.writer < second)
-  }
-}
-
-// Lists one writer's collisions with the writers that come after it.
-fn write_rivals(first: Size, writers: [Worker], add: fn([u8]) fails io.Error) {
-  proved require first < writers.size, have_axes(writers, writers[first].selection.size)
-  claim before write_pair(writer, rival, _, _) {
-    writer == first and has_not_reached(first, rival.writer)
-  }
-
-  claim if succeeds { has_not_reached(first + 1, 0) }
-  claim if succeeds { write_pair.calls.size == survey.rival_count(writers, first) }
-  claim if succeeds {
-    every second in first + 1..writers.size {
-      if meet(writers[first].selection, writers[second].selection) { was_listed(first, second) }
-    }
-  }
-
-  axes = writers[first].selection
-  rivals = overlap.overlaps(axes, writers, first + 1)
-  for at, rival in rivals {
-    invariant has_not_reached(
-      first,
-      if at < rivals.size { rivals[at].writer } else { writers.size },
-    )
-
-    write_pair(first, rival, writers, add)
-  }
-
-  prove every second in first + 1..writers.size {
-    if meet(axes, writers[second].selection) {
-      any rival in rivals { rival.writer == second }
-    }
-  } by {
-    overlap.is_listed(rivals, axes, writers, first + 1, second)
   }
 }
 
