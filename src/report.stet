@@ -1,15 +1,15 @@
 // Chooses a report's lines and their order. Its claims say that each pair, reader and supplier is
 // listed once, and in its place. The lines' words are in wording.stet.
-part proofs/report
+part wording, proofs/report
 
+import big { Nat }
 import io
-import ./coverage { Supply }
+import ./coverage { Coverage, Gaps, Supply }
 import ./overlap { Overlap }
 import ./plan { Plan, Worker, have_axes }
 import ./ranking { Pair, Ranking }
 import ./selection { Cell, meet, selects }
 import ./survey { Survey }
-import ./wording { write_pair, write_suppliers, write_total }
 
 // How the collisions, and each reader's suppliers, are listed.
 pub type Order = as_planned | largest_first
@@ -46,14 +46,14 @@ pub fn write(
   proof coverage.full_array(plan, whole)
   proof survey.counts_add_up(collisions, plan.writers)
   array = coverage.supply(whole, plan.writers, collisions.pairs() > 0)
-  wording.write_summary(plan, array.size, add)
+  write_summary(plan, array.size, add)
   write_collisions(plan.writers, collisions, order, allowance, add)
   for at, reader in plan.readers {
     supply = coverage.supply(reader.selection, plan.writers, collisions.contested[at])
     write_reader(reader, supply, plan.writers, order, add)
   }
 
-  wording.write_verdict(array.coverage, add)
+  write_verdict(array.coverage, add)
   array.coverage is :full
 }
 
@@ -223,11 +223,11 @@ fn write_reader(
     }
   }
 
-  wording.write_reader_heading(reader, supply.size, add)
+  write_reader_heading(reader, supply.size, add)
   match order {
     :as_planned => write_suppliers(supply.suppliers, writers, add)
     :largest_first => write_suppliers(ranking.largest_first(supply.suppliers), writers, add)
   }
 
-  wording.write_warning_and_gaps(supply.coverage, add)
+  write_warning_and_gaps(supply.coverage, add)
 }

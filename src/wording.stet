@@ -1,22 +1,18 @@
 // The words of each line in a report, from top to bottom. report.stet chooses the lines.
-import big { Nat }
-import io
-import ./coverage { Coverage, Gaps }
-import ./overlap { Overlap }
-import ./plan { Plan, Worker }
+part of report
 
-pub fn write_summary(plan: Plan, size: Nat, add: fn([u8]) fails io.Error) {
+fn write_summary(plan: Plan, size: Nat, add: fn([u8]) fails io.Error) {
   lengths = plan.shape.map(length => length.with_commas()).join(" x ")
   add("Array: {lengths} ({cells(size)})\n")
   writers = plan.writers.size.with_noun("writer", "writers")
   add("Workers: {writers}, {plan.readers.size.with_noun("reader", "readers")}\n")
 }
 
-pub fn write_total(pairs: i128, add: fn([u8]) fails io.Error) {
+fn write_total(pairs: i128, add: fn([u8]) fails io.Error) {
   add("\nCollisions: {if pairs == 0 { "none" } else { pairs.text().with_commas() }}\n")
 }
 
-pub fn write_pair(first: Size, rival: Overlap, writers: [Worker], add: fn([u8]) fails io.Error) {
+fn write_pair(first: Size, rival: Overlap, writers: [Worker], add: fn([u8]) fails io.Error) {
   proved require first < rival.writer < writers.size
   proved require rival.is_true(writers[first].selection, writers)
 
@@ -24,11 +20,11 @@ pub fn write_pair(first: Size, rival: Overlap, writers: [Worker], add: fn([u8]) 
   add("  {names} share {cells(rival.count)}, first at {rival.cell}\n")
 }
 
-pub fn write_reader_heading(reader: Worker, size: Nat, add: fn([u8]) fails io.Error) {
+fn write_reader_heading(reader: Worker, size: Nat, add: fn([u8]) fails io.Error) {
   add("\nReader {reader.name}: {cells(size)}\n")
 }
 
-pub fn write_suppliers(suppliers: [Overlap], writers: [Worker], add: fn([u8]) fails io.Error) {
+fn write_suppliers(suppliers: [Overlap], writers: [Worker], add: fn([u8]) fails io.Error) {
   proved require every each in suppliers { each.writer < writers.size }
 
   for each in suppliers {
@@ -36,7 +32,7 @@ pub fn write_suppliers(suppliers: [Overlap], writers: [Worker], add: fn([u8]) fa
   }
 }
 
-pub fn write_warning_and_gaps(reader: Coverage, add: fn([u8]) fails io.Error) {
+fn write_warning_and_gaps(reader: Coverage, add: fn([u8]) fails io.Error) {
   match reader {
     :full => {}
     :gaps(gaps) => add("  No writer for {describe(gaps)}.\n")
@@ -47,7 +43,7 @@ pub fn write_warning_and_gaps(reader: Coverage, add: fn([u8]) fails io.Error) {
   }
 }
 
-pub fn write_verdict(array: Coverage, add: fn([u8]) fails io.Error) {
+fn write_verdict(array: Coverage, add: fn([u8]) fails io.Error) {
   add("\nCoverage: {verdict(array)}\n")
 }
 
