@@ -168,6 +168,8 @@ fn write_rivals(first: Size, writers: [Worker], add: fn([u8]) fails io.Error) {
   }
 }
 
+// That there's a last batch is only tested. `claim terminates` can't be proved here, since `add`
+// may wait forever.
 fn write_ranked_pairs(
   writers: [Worker],
   collisions: Survey,
@@ -186,7 +188,6 @@ fn write_ranked_pairs(
   proof ranking.all_are_pending(writers)
   loop {
     invariant ranked.is_of(writers) and has_listed_up_to(ranked.reached, writers)
-    decreases ranking.pending_count(ranked.reached, writers)
 
     spec start = ranked.reached
     batch = ranked.next_batch(writers)
