@@ -2,7 +2,7 @@
 part proofs/plan, proofs/members
 
 import ./grid { Grid, member_name }
-import ./listing
+import ./meaning
 import ./pattern { Blocks, Natural, Pattern }
 import ./selection { Selection, array_size, fits, is_inside }
 
@@ -35,11 +35,11 @@ const max_members = 1_000_000
 const byte_order_mark = "\u{feff}"
 
 pub fn parse(input: [u8]) -> Plan {
-  claim if succeeds { listing.spells(listing.lines_of(input), result) }
+  claim if succeeds { meaning.spells(meaning.lines_of(input), result) }
   claim terminates
 
   var parser = Parser {}
-  spec lines = listing.lines_of(input)
+  spec lines = meaning.lines_of(input)
   for index, line in (input.strip_prefix(byte_order_mark) else input).split('\n').list() {
     // So far, the plan has just what the earlier lines say.
     invariant has_read(parser.plan, lines[..index])
@@ -55,7 +55,7 @@ pub fn parse(input: [u8]) -> Plan {
 type Parser { plan: Plan? = none, roster: Roster = Roster {} }
 
 fn Parser.read_line(edit self, line: [u8]) {
-  claim if succeeds { adds_line(old @plan, @plan, listing.words_of(line)) }
+  claim if succeeds { adds_line(old @plan, @plan, meaning.words_of(line)) }
 
   (content, comment) = line.cut('#')
   if comment is some(text) { check_comment(text) }
@@ -121,19 +121,19 @@ type Roster { names: Set<(Role, Text)> = Set(), members_left: Natural = max_memb
 // Returns the workers that a line stands for. `words` are those after its name.
 fn Roster.enroll(edit self, role: Role, name: Str, words: [Str], shape: [Natural]) -> List<Worker> {
   claim if succeeds {
-    all_fit(result, shape) and listing.stands_for(name, words, shape.size, result)
+    all_fit(result, shape) and meaning.stands_for(name, words, shape.size, result)
   }
 
   // A grid leaves its bare name free.
   if not words.has("grid") { @reserve(role, name) }
 
   fields = parse_fields(words)
-  listed = blocks_of(fields, shape.size)
+  axis_blocks = blocks_of(fields, shape.size)
   found = grid_of(fields, shape.size, @members_left)
-  proof fields_are_listed(fields, words, listed, found)
+  proof fields_match_words(fields, words, axis_blocks, found)
   grid = found else {
-    worker = Worker { name, selection: selection_of(listed, shape, none) }
-    proof lone_worker(name, words, listed, worker)
+    worker = Worker { name, selection: selection_of(axis_blocks, shape, none) }
+    proof lone_worker(name, words, axis_blocks, worker)
     return [worker]
   }
 
@@ -142,15 +142,16 @@ fn Roster.enroll(edit self, role: Role, name: Str, words: [Str], shape: [Natural
   var workers = List<Worker>()
   for member in 0..grid.members {
     invariant workers.size == member and all_fit(workers, shape)
-    invariant listing.are_members(name, words, shape.size, workers)
+    invariant meaning.are_members(name, words, shape.size, workers)
 
     place = grid.place(member)
     own_name = member_name(name, place)
     @reserve(role, own_name)
-    moved = List.filled_by(listed.size, axis => grid.moved(listed[axis], axis, place[axis]))
+    moved =
+      List.filled_by(axis_blocks.size, axis => grid.moved(axis_blocks[axis], axis, place[axis]))
     worker = Worker { name: own_name, selection: selection_of(moved, shape, own_name) }
-    proof place_is_listed(words, grid, member, place)
-    proof moved_is_listed(words, listed, grid, place, moved)
+    proof place_matches_words(words, grid, member, place)
+    proof moved_matches_words(words, axis_blocks, grid, place, moved)
     proof described(words, place, moved, worker.selection)
     workers.push(worker)
   }
@@ -206,19 +207,19 @@ fn grid_of(fields: Fields, axes: Size, members_left: Natural) -> Grid? {
 }
 
 // `member` names the worker in a refusal, if its line's number isn't enough.
-fn selection_of(listed: [Blocks], shape: [Natural], member: Str?) -> Selection {
-  proved require listed.size == shape.size
-  claim fails == reaches_outside(listed, shape)
-  claim if succeeds { fits(result, shape) and follows(result, listed) }
+fn selection_of(axis_blocks: [Blocks], shape: [Natural], member: Str?) -> Selection {
+  proved require axis_blocks.size == shape.size
+  claim fails == reaches_outside(axis_blocks, shape)
+  claim if succeeds { fits(result, shape) and follows(result, axis_blocks) }
 
-  proof outside_on_one_axis(listed, shape)
+  proof outside_on_one_axis(axis_blocks, shape)
 
   // One empty axis leaves the worker with no cells, however far the others reach.
-  if listed.any(blocks => blocks.last() is none) { return shape.map(_ => Pattern.run(0, 0)) }
+  if axis_blocks.any(blocks => blocks.last() is none) { return shape.map(_ => Pattern.run(0, 0)) }
 
   var axes = Selection()
   for axis, length in shape {
-    blocks = listed[axis]
+    blocks = axis_blocks[axis]
     axes.push(Pattern.of(blocks, length) else {
       last = blocks.last() else panic("an empty pattern always fits")
       subject = if member is some(name) { "the selection of {name}" } else { "the selection" }
@@ -242,7 +243,7 @@ fn parse_fields(words: [Str]) -> Fields {
     invariant all_words_used(fields) == at
     invariant if current is some(field) {
       fields.get(field) is some(numbers)
-        and listing.place_of(words, field.name) + 1 + numbers.size == at
+        and meaning.place_of(words, field.name) + 1 + numbers.size == at
     }
 
     spec before = fields
@@ -283,7 +284,7 @@ fn given_numbers(fields: Fields, field: Field, axes: Size) -> List<Natural>? {
 
 // Single underscores may separate the digits, as in 1_000_000.
 fn parse_number(word: Str) -> Natural {
-  claim if succeeds { result == listing.number(word) }
+  claim if succeeds { result == meaning.number(word) }
 
   proof without_underscores(word)
   is_grouped_well = word.split('_').all(group => not group.is_empty())

@@ -24,10 +24,11 @@ proof fn one_more_word(before: Fields, after: Fields, field: Field) {
 spec fn are_fields_of(fields: Fields, words: [Str], done: Int) -> Bool {
   every field: Field {
     if fields.get(field) is some(numbers) {
-      listing.place_of(words, field.name) < done
-        and every axis, number in numbers { number == listing.listed(words, field.name, axis) }
+      meaning.place_of(words, field.name) < done and every axis, number in numbers {
+        number == meaning.field_number(words, field.name, axis)
+      }
     } else {
-      listing.place_of(words, field.name) >= done
+      meaning.place_of(words, field.name) >= done
     }
   }
 }
@@ -46,38 +47,40 @@ proof fn without_underscores(word: [u8]) {
 spec data Point { cell: List<Int> }
 
 // The worker selects a cell that isn't in the array.
-spec fn reaches_outside(listed: [Blocks], shape: [Natural]) -> Bool {
+spec fn reaches_outside(axis_blocks: [Blocks], shape: [Natural]) -> Bool {
   any point: Point {
-    takes(listed, point.cell) and not is_inside(shape, point.cell)
+    takes(axis_blocks, point.cell) and not is_inside(shape, point.cell)
   }
 }
 
-spec fn takes(listed: [Blocks], cell: [Int]) -> Bool {
-  cell.size == listed.size and every axis, blocks in listed { blocks.selects(cell[axis]) }
+spec fn takes(axis_blocks: [Blocks], cell: [Int]) -> Bool {
+  cell.size == axis_blocks.size and every axis, blocks in axis_blocks { blocks.selects(cell[axis]) }
 }
 
-spec fn is_idle(listed: [Blocks]) -> Bool {
-  any blocks in listed { blocks.is_empty() }
+spec fn is_idle(axis_blocks: [Blocks]) -> Bool {
+  any blocks in axis_blocks { blocks.is_empty() }
 }
 
-spec fn last_cell(listed: [Blocks]) -> List<Int> { listed.map(blocks => blocks.last() else 0) }
+spec fn last_cell(axis_blocks: [Blocks]) -> List<Int> {
+  axis_blocks.map(blocks => blocks.last() else 0)
+}
 
-proof fn outside_on_one_axis(listed: [Blocks], shape: [Natural]) {
-  require listed.size == shape.size
-  claim reaches_outside(listed, shape)
-    == ((every blocks in listed { blocks.last() is not none })
-      and any axis, blocks in listed { blocks.last() is some(last) and last >= shape[axis] })
+proof fn outside_on_one_axis(axis_blocks: [Blocks], shape: [Natural]) {
+  require axis_blocks.size == shape.size
+  claim reaches_outside(axis_blocks, shape)
+    == ((every blocks in axis_blocks { blocks.last() is not none })
+      and any axis, blocks in axis_blocks { blocks.last() is some(last) and last >= shape[axis] })
 
-  if every blocks in listed { blocks.last() is not none } {
-    corner = Point { cell: last_cell(listed) }
-    prove takes(listed, corner.cell)
-    prove if not is_inside(shape, corner.cell) { reaches_outside(listed, shape) }
+  if every blocks in axis_blocks { blocks.last() is not none } {
+    corner = Point { cell: last_cell(axis_blocks) }
+    prove takes(axis_blocks, corner.cell)
+    prove if not is_inside(shape, corner.cell) { reaches_outside(axis_blocks, shape) }
   }
 }
 
 spec fn has_read(so_far: Plan?, lines: [List<List<u8>>]) -> Bool {
   if so_far is some(plan) {
-    listing.spells(lines, plan)
+    meaning.spells(lines, plan)
   } else {
     every words in lines { words.size == 0 }
   }
@@ -87,7 +90,7 @@ spec fn adds_workers(before: [Worker], after: [Worker], words: [List<u8>], axes:
   after.size >= before.size
     and after[..before.size] == before
     and words.size >= 2
-    and listing.stands_for(words[1], words[2..], axes, after[before.size..])
+    and meaning.stands_for(words[1], words[2..], axes, after[before.size..])
 }
 
 spec fn adds_line(before: Plan?, after: Plan?, words: [List<u8>]) -> Bool {
@@ -95,7 +98,7 @@ spec fn adds_line(before: Plan?, after: Plan?, words: [List<u8>]) -> Bool {
   plan = after else return false
   earlier = before
     else return words[0] == "array"
-      and listing.gives_shape(words, plan.shape)
+      and meaning.gives_shape(words, plan.shape)
       and plan.writers.size == 0
       and plan.readers.size == 0
   plan.shape == earlier.shape

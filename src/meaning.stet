@@ -9,14 +9,18 @@ pub spec fn number(word: [u8]) -> Natural? { word.filter(c => c != '_').parse_di
 pub spec fn place_of(words: [List<u8>], field: [u8]) -> Int { words.find(field) else words.size }
 
 // A field's name is followed by its number for each axis.
-pub spec fn listed(words: [List<u8>], field: [u8], axis: Int) -> Natural? {
+pub spec fn field_number(words: [List<u8>], field: [u8], axis: Int) -> Natural? {
   number(try words.get(place_of(words, field) + 1 + axis))
 }
 
 // How many words a field takes up. One that's given has a number for each axis.
 pub spec fn words_for(words: [List<u8>], field: [u8], axes: Int) -> Int? {
   if not words.has(field) { return 0 }
-  if every axis in 0..axes { listed(words, field, axis) is not none } { 1 + axes } else { none }
+  if every axis in 0..axes { field_number(words, field, axis) is not none } {
+    1 + axes
+  } else {
+    none
+  }
 }
 
 pub spec fn words_in_fields(words: [List<u8>], axes: Int) -> Int? {
@@ -30,7 +34,9 @@ pub spec fn words_in_fields(words: [List<u8>], axes: Int) -> Int? {
 }
 
 // A line with no grid stands for one worker, like a grid of 1 on each axis.
-pub spec fn grid_size(words: [List<u8>], axis: Int) -> Int { listed(words, "grid", axis) else 1 }
+pub spec fn grid_size(words: [List<u8>], axis: Int) -> Int {
+  field_number(words, "grid", axis) else 1
+}
 
 // The product of the grid's numbers, from `axis` on.
 pub spec fn members_from(words: [List<u8>], axis: Int, axes: Int) -> Int {
@@ -48,13 +54,14 @@ pub spec fn number_on(words: [List<u8>], member: Int, axis: Int, axes: Int) -> N
 
 // The blocks that a worker takes along an axis, if it has this number on it.
 pub spec fn blocks_on(words: [List<u8>], axis: Int, number: Natural) -> Blocks? {
-  count = listed(words, "count", axis)
-  stop = listed(words, "stop", axis)
+  count = field_number(words, "count", axis)
+  stop = field_number(words, "stop", axis)
   if count is none and stop is none { return none }
   Blocks {
-    start: (try listed(words, "start", axis)) + number * (listed(words, "step", axis) else 0),
-    spacing: try listed(words, "spacing", axis),
-    block: try listed(words, "block", axis),
+    start: (try field_number(words, "start", axis))
+      + number * (field_number(words, "step", axis) else 0),
+    spacing: try field_number(words, "spacing", axis),
+    block: try field_number(words, "block", axis),
     count,
     stop,
   }
@@ -114,14 +121,19 @@ pub spec fn begins_with(words: [List<u8>], keyword: [u8]) -> Bool {
 }
 
 // The workers are those that the lines which begin with `role` stand for, in order, and no other.
-pub spec fn lists(lines: [List<List<u8>>], role: [u8], axes: Int, workers: [Worker]) -> Bool {
+pub spec fn gives_workers(
+  lines: [List<List<u8>>],
+  role: [u8],
+  axes: Int,
+  workers: [Worker],
+) -> Bool {
   last = lines.last() else return workers.size == 0
   earlier = lines[..lines.size - 1]
-  if not begins_with(last, role) { return lists(earlier, role, axes, workers) }
+  if not begins_with(last, role) { return gives_workers(earlier, role, axes, workers) }
   if last.size < 2 { return false }
   first = workers.size - members_from(last[2..], 0, axes)
   0 <= first <= workers.size
-    and lists(earlier, role, axes, workers[..first])
+    and gives_workers(earlier, role, axes, workers[..first])
     and stands_for(last[1], last[2..], axes, workers[first..])
 }
 
@@ -134,8 +146,8 @@ pub spec fn spells(lines: [List<List<u8>>], plan: Plan) -> Bool {
   arrays = lines.filter(words => begins_with(words, "array"))
   arrays.size == 1
     and gives_shape(arrays[0], plan.shape)
-    and lists(lines, "writer", plan.shape.size, plan.writers)
-    and lists(lines, "reader", plan.shape.size, plan.readers)
+    and gives_workers(lines, "writer", plan.shape.size, plan.writers)
+    and gives_workers(lines, "reader", plan.shape.size, plan.readers)
     and every words in lines {
       words.size == 0 or words[0] == "array" or words[0] == "writer" or words[0] == "reader"
     }
