@@ -124,21 +124,35 @@ fn Roster.enroll(edit self, role: Role, name: Str, words: [Str], shape: [Natural
     all_fit(result, shape) and meaning.stands_for(name, words, shape.size, result)
   }
 
-  // A grid leaves its bare name free.
-  if not words.has("grid") { @reserve(role, name) }
+  // Looking for the word before the fields are read decides which mistake is reported first. A lone
+  // worker's name comes before its fields. A grid leaves its bare name free, so its fields come
+  // first.
+  if words.has("grid") { return @enroll_grid(role, name, words, shape) }
+
+  @reserve(role, name)
+  [lone_worker(name, words, shape)]
+}
+
+// Returns a grid's members. Each one's name is checked before its selection.
+fn Roster.enroll_grid(
+  edit self,
+  role: Role,
+  name: Str,
+  words: [Str],
+  shape: [Natural],
+) -> List<Worker> {
+  claim if succeeds {
+    all_fit(result, shape) and meaning.stands_for(name, words, shape.size, result)
+  }
 
   fields = parse_fields(words)
   axis_blocks = blocks_of(fields, shape.size)
-  found = grid_of(fields, shape.size, @members_left)
-  proof fields_match_words(fields, words, axis_blocks, found)
-  grid = found else {
-    worker = Worker { name, selection: selection_of(axis_blocks, shape, none) }
-    proof lone_worker(name, words, axis_blocks, worker)
-    return [worker]
-  }
-
-  @members_left -= grid.members
+  sizes = numbers_of(fields, :grid, shape.size)
+  steps = numbers_of(fields, :step, shape.size)
+  grid = @admit_grid(sizes, steps)
+  proof fields_match_words(fields, words, axis_blocks, grid)
   proof members_by_axes(words, grid, 0)
+
   var workers = List<Worker>()
   for member in 0..grid.members {
     invariant workers.size == member and all_fit(workers, shape)
@@ -147,8 +161,7 @@ fn Roster.enroll(edit self, role: Role, name: Str, words: [Str], shape: [Natural
     place = grid.place(member)
     own_name = member_name(name, place)
     @reserve(role, own_name)
-    moved =
-      List.filled_by(axis_blocks.size, axis => grid.moved(axis_blocks[axis], axis, place[axis]))
+    moved = List.filled_by(shape.size, axis => grid.moved(axis_blocks[axis], axis, place[axis]))
     worker = Worker { name: own_name, selection: selection_of(moved, shape, own_name) }
     proof place_matches_words(words, grid, member, place)
     proof moved_matches_words(words, axis_blocks, grid, place, moved)
@@ -159,10 +172,45 @@ fn Roster.enroll(edit self, role: Role, name: Str, words: [Str], shape: [Natural
   workers
 }
 
+// Counts a grid against the limit on members, before any of them is made.
+fn Roster.admit_grid(edit self, sizes: [Natural], steps: [Natural]) -> Grid {
+  proved require steps.size == sizes.size
+  claim if succeeds { result.sizes == sizes and result.steps == steps }
+  claim if succeeds { result.members <= old @members_left }
+
+  if sizes.has(0) {
+    fail BadLine { message: "each of grid's numbers has to be at least 1" }
+  }
+
+  grid = Grid.of(sizes, steps, @members_left) else fail BadLine {
+    message: "a plan's grids may have at most {max_members.with_commas()} members in all",
+  }
+
+  @members_left -= grid.members
+  grid
+}
+
 fn Roster.reserve(edit self, role: Role, name: Str) {
   if not @names.add((role, copy name)) {
     fail BadLine { message: "there's already a {role.name} named \"{name}\"" }
   }
+}
+
+// Returns the one worker that a line with no grid stands for.
+fn lone_worker(name: Str, words: [Str], shape: [Natural]) -> Worker {
+  proved require not words.has("grid")
+  claim if succeeds {
+    fits(result.selection, shape) and meaning.stands_for(name, words, shape.size, [result])
+  }
+
+  fields = parse_fields(words)
+  axis_blocks = blocks_of(fields, shape.size)
+  if fields.has(:step) { fail missing(:grid) }
+
+  worker = Worker { name, selection: selection_of(axis_blocks, shape, none) }
+  proof fields_match_words(fields, words, axis_blocks, none)
+  proof lone_worker_matches_words(name, words, axis_blocks, worker)
+  worker
 }
 
 fn blocks_of(fields: Fields, axes: Size) -> List<Blocks> {
@@ -184,26 +232,6 @@ fn blocks_of(fields: Fields, axes: Size) -> List<Blocks> {
     count: counts.map(numbers => numbers[axis]),
     stop: stops.map(numbers => numbers[axis]),
   })
-}
-
-// Returns none for a line that has neither a grid nor a step.
-fn grid_of(fields: Fields, axes: Size, members_left: Natural) -> Grid? {
-  claim if succeeds { gives_grid(fields, axes, result) }
-  claim if succeeds and result is some(grid) { grid.members <= members_left }
-
-  if not fields.has(:grid) and not fields.has(:step) { return none }
-
-  sizes = numbers_of(fields, :grid, axes)
-  steps = numbers_of(fields, :step, axes)
-  if sizes.has(0) {
-    fail BadLine { message: "each of grid's numbers has to be at least 1" }
-  }
-
-  grid = Grid.of(sizes, steps, members_left) else fail BadLine {
-    message: "a plan's grids may have at most {max_members.with_commas()} members in all",
-  }
-
-  grid
 }
 
 // `member` names the worker in a refusal, if its line's number isn't enough.
@@ -266,8 +294,10 @@ fn parse_fields(words: [Str]) -> Fields {
 }
 
 fn numbers_of(fields: Fields, field: Field, axes: Size) -> List<Natural> {
-  given_numbers(fields, field, axes) else fail BadLine { message: "{field.name} is missing" }
+  given_numbers(fields, field, axes) else fail missing(field)
 }
+
+fn missing(field: Field) -> BadLine { BadLine { message: "{field.name} is missing" } }
 
 // Returns none if the field is left out.
 fn given_numbers(fields: Fields, field: Field, axes: Size) -> List<Natural>? {

@@ -94,7 +94,12 @@ proof fn one_member(words: [List<u8>], axis: Int, axes: Int) {
   if axis < axes { one_member(words, axis + 1, axes) }
 }
 
-proof fn lone_worker(name: [u8], words: [List<u8>], axis_blocks: [Blocks], worker: Worker) {
+proof fn lone_worker_matches_words(
+  name: [u8],
+  words: [List<u8>],
+  axis_blocks: [Blocks],
+  worker: Worker,
+) {
   require not words.has("grid"), spells_blocks(words, axis_blocks)
   require worker.name == name, follows(worker.selection, axis_blocks)
   claim meaning.members_from(words, 0, axis_blocks.size) == 1
