@@ -15,7 +15,7 @@ pub fn find(target: [Pattern], writers: [Worker]) -> Cell {
   claim selects(target, result)
   claim every writer in writers { not selects(writer.selection, result) }
 
-  var cell = Cell(), candidates = meeting(target, writers)
+  var cell = Cell(), candidates = supplier_selections(target, writers)
   for axis in 0..target.size {
     // The coordinates that have been chosen so far are the target's.
     invariant selects(target[..axis], cell)
@@ -43,7 +43,7 @@ pub fn find(target: [Pattern], writers: [Worker]) -> Cell {
   cell
 }
 
-fn meeting(target: [Pattern], writers: [Worker]) -> List<Selection> {
+fn supplier_selections(target: [Pattern], writers: [Worker]) -> List<Selection> {
   proved require have_axes(writers, target.size)
   claim every axes in result { axes.size == target.size }
   claim total_from(target, result, 0) == writers.sum(writer => shared(target, writer.selection))
