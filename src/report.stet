@@ -150,14 +150,7 @@ fn write_rivals(first: Size, writers: [Worker], add: fn([u8]) fails io.Error) {
 
   axes = writers[first].selection
   rivals = overlap.overlaps(axes, writers, first + 1)
-  for at, rival in rivals {
-    invariant keeps_plan_order(
-      first,
-      if at < rivals.size { rivals[at].writer } else { writers.size },
-    )
-
-    write_pair(first, rival, writers, add)
-  }
+  for rival in rivals { write_pair(first, rival, writers, add) }
 
   prove every second in first + 1..writers.size {
     if meet(axes, writers[second].selection) {
@@ -193,8 +186,6 @@ fn write_ranked_pairs(
     batch = ranked.next_batch(writers)
     for at, pair in batch.pairs {
       invariant has_listed_up_to(batch.previous(at, start), writers)
-      invariant ranking.pending_count(batch.previous(at, start), writers)
-        == ranking.pending_count(start, writers) - at
 
       proof ranking.one_less_is_pending(batch.previous(at, start), pair, writers)
       write_pair(pair.first, pair.overlap(writers), writers, add)

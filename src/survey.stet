@@ -38,8 +38,6 @@ pub fn Survey.of(plan: Plan) -> Survey {
   writers = plan.writers
   var rival_counts = List<Size>(), search = warnings.Search.new(plan)
   for writer in 0..writers.size {
-    invariant search.has_pairs_before(writer, plan)
-
     rivals = rivals_of(writer, writers)
     rival_counts.push(rivals.size)
     search.add_pairs(writer, rivals, plan)

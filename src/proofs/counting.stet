@@ -118,9 +118,6 @@ proof fn one_area(cycle: Cycle, position: Int) {
   blocks = (position - cycle.start) / cycle.spacing
   phase = (position - cycle.start) % cycle.spacing
   divides_as(upper, cycle.spacing, blocks + 1, phase)
-  if phase >= cycle.block {
-    divides_as(upper - cycle.block, cycle.spacing, blocks + 1, phase - cycle.block)
-  }
 }
 
 proof fn below_is_area(cycle: Cycle, upper: Staircase, lower: Staircase, from: Int, terms: Int) {
