@@ -1,10 +1,13 @@
 # Strided slices that collide
 
-`slices` checks whether parallel workers' regularly spaced selections from a huge array overlap or
-leave gaps. It shows each pair of colliding writers with a shared cell, and which writers supply each
-reader. It works with remainders and common multiples, so it never visits the array's cells.
+Parallel jobs often write to one enormous array, each taking blocks at regular intervals. You list
+their selections in a plan, and `slices` tells you whether they overlap or leave gaps. It shows each
+pair of colliding writers with a cell that they share, and which writers supply each reader. It works
+with remainders and common multiples, so it never visits the array's cells.
 
-## Running it
+## Checking a plan
+
+Build the program, and give it a plan's file:
 
     stet build -o tmp/slices
     tmp/slices examples/rows.plan
@@ -38,29 +41,33 @@ Change 199 to 200, and the coverage is full. Take gamma out, and the last line i
 
     Coverage: not full. No writer for 4,096,000,000,000,000 cells, such as [200, 0].
 
-The exit code is 0 for full coverage, 1 for a collision or a gap, 2 if the plan can't be read, and 3
-if the report can't be written. Running out of memory ends it with 102, and a closed pipe, as after
-`| head`, with 141.
+| Exit code | Meaning |
+|-|-|
+| 0 | Every cell has exactly one writer. |
+| 1 | Writers collide, or leave a gap. |
+| 2 | The plan can't be read, or the command line is wrong. |
+| 3 | The report can't be written. |
+| 102 | The program ran out of memory. |
+| 141 | The output's pipe was closed, as it is by `head`. |
 
 ### The largest overlaps first
 
-The report follows the plan's order, so the worst collision can be far down a long list. In
-examples/seams.plan it's 563rd. `--largest-first`, before or after the plan's name or with standard
-input, brings it to the top:
+The report follows the plan's order, so the worst collision can be far down a long list. With
+`--largest-first`, before or after the plan's name, the collisions and each reader's suppliers are
+listed from the most cells to the fewest. Equal counts keep the plan's order, and so do the readers.
 
-    tmp/slices --largest-first examples/seams.plan
+    tmp/slices --largest-first examples/seams.plan | head -n 6
+
+That brings the plan's 563rd collision to the top:
+
+    Array: 100,000 x 100,000 (10,000,000,000 cells)
+    Workers: 1,025 writers, 0 readers
 
     Collisions: 1,026
       w[16,16] and old share 9,834,496 cells, first at [1024, 1024]
       w[0,0] and w[1,0] share 153,664 cells, first at [64, 0]
-      ...
 
-- The collisions are listed by the number of cells that the pair shares, and each reader's suppliers
-  by the number that they supply. Counts are compared exactly, and equal ones keep the plan's order.
-- Nothing else changes. The readers stay in the plan's order, and the lines' words, the refusals and
-  the exit code are the same.
-
-## Plans
+## Writing a plan
 
 - The `array` line comes first, with the length of each axis. There can be any number of axes.
 - A `writer` or `reader` line has a name and then its fields in any order, once each, with a number
@@ -99,137 +106,68 @@ That's 1,024 writers, from `w[0,0]` to `w[31,31]`, and the coverage is full.
   outside the array, the refusal names the first.
 - A plan's grids may have at most 1,000,000 members in all, writers and readers, idle or not.
 
-### Time and memory
+## Time and memory
 
-The array's size hardly affects the time, but every pair of writers is compared. In one test, 4,096
-disjoint writers took 0.2 seconds, and 65,536 took 41. Idle writers cost time too: 131,072, with only
-1,000 at work, took 20 seconds. A pair that shares cells takes up to about 0.1 ms more for each axis. A
-writer that collides is compared with the others twice, once for the total and once for the list. That
-way the memory only grows with the plan's size: 4,096 writers that all collide need 4 MB.
+The array's size hardly affects the time, but every pair of writers is compared, and so is each reader
+with every writer. Plans with a few thousand writers that don't collide take under a second. These
+kinds are slow:
 
-Each reader is compared with every writer. 998,001 readers of 1,024 writers took from 3 to 25 seconds,
-depending on the layout.
+- **Many writers.** 65,536 disjoint writers took 41 seconds. Idle writers count too, and so do a grid's
+  members.
+- **Many readers of many writers.** 998,001 readers of 1,024 writers took up to 25 seconds.
+- **Many collisions whose cells are hard to count.** Two grids with different block sizes, and 984,064
+  collisions between them, took 46 seconds.
+- **Readers with gaps.** The worst so far took 17 times as long as it did without its gap.
+- **A gap on thousands of axes.** On 8,000 axes of the greatest length, it took 100 seconds.
+- **A mass collision between two sets of writers that both supply readers,** if the plan lists one
+  set's readers both before and after many of the other's. With 16,777,216 collisions and 32,770 readers,
+  that took 135 seconds. Listing each set's readers together avoids it.
+- **`--largest-first` with more than about 1,700,000 collisions.** It sorts that many at a time, or fewer
+  if their counts are huge, and compares the writers again for each batch. This grid has one wrong
+  spacing, and took 80 seconds:
 
-A reader with a gap usually takes up to 5 times as long as one without, and the worst gap so far cost 17
-times as much. A gap is slow to find on thousands of axes. With every axis at the greatest length, it
-took 13 seconds on 4,000 axes, and 100 on 8,000.
+      array 100_000 100_000
+      writer w  grid 128 64  step 64 64  start 0 0  spacing 64 64  block 64 64  stop 100_000 100_000
 
-A grid costs as much as its members would with a line each. A million readers of one writer took a
-second and 240 MB, but a million writers would take hours.
-
-#### Readers and collisions together
-
-A collision with a writer that supplies no reader doesn't make the readers slow, whatever order the
-writers are in. Here `old` is left over from an earlier job, and the readers take later time steps:
-
-    array 4096 4096 100_000
-    writer tile   grid 64 64 1   step 64 64 0     start 0 0 0       spacing 1 1 1  block 64 64 100_000  count 1 1 1
-    writer old    grid 1 1 4096  step 0 0 1       start 0 0 0       spacing 1 1 1  block 4096 4096 1    count 1 1 1
-    reader slice  grid 1 4096 8  step 0 1 10_000  start 0 0 20_000  spacing 1 1 1  block 4096 1 10_000  count 1 1 1
-
-That has 16,777,216 collisions and 32,768 readers. It takes 12 seconds, or 10 with the writers swapped,
-and 14 with one more reader that `old` does supply, such as one of the whole array.
-
-**One mix stays slow:** when both sides of a mass collision supply readers, and the plan lists the
-readers of one side before and after many of the other's. A reader only counts here until the first pair
-that warns it has been found, so one of the whole array does no harm. But give the plan above two readers
-of `[4095, 4095]` at every step, which only the last tile warns. With one on each side of the `slice`
-line, it takes 135 seconds. Listing such readers next to each other avoids that.
-
-#### With `--largest-first`
-
-The collisions are sorted in batches, and the writers may be compared again for each. A batch takes up
-to about 3 KB for each writer, and up to 200 MB more, however many collisions there are. A plan with few
-collisions takes only what they need, and nothing is written to disk.
-
-A batch holds about 1,700,000 pairs, or fewer if the colliding writers have 2^64 cells or more. If all the
-pairs fit, the option only adds their sorting, which takes a second or so. Two grids of 1,985 writers in
-all, with 984,064 collisions, took 46 seconds and 90 MB, and no less time without the option.
-
-Larger mass collisions can still be slow. 4,096 writers that all collide took 1 second without the
-option. With it they took 2 seconds when all the counts were equal, and 10 when they were mixed. This
-128 x 64 grid has one wrong spacing, and takes 6 seconds without the option, but **80 seconds** and 190 MB
-with it:
-
-    array 100_000 100_000
-    writer w  grid 128 64  step 64 64  start 0 0  spacing 64 64  block 64 64  stop 100_000 100_000
+The memory grows with the number of workers, and not with the number of collisions. A million readers
+took 240 MB. `--largest-first` may add about 3 KB for each writer, and up to 200 MB more.
 
 ## What's proved
 
-The proofs go from a plan's text to the findings and the exit code. Printing the findings as lines of
-text is only tested. The proofs take the claims of Stet's own libraries as given.
+The proofs go from a plan's text to the findings and the exit code. They take the claims of Stet's own
+libraries as given.
 
-Reading a plan:
-- An accepted plan has the array's lengths, and a worker for each `writer` or `reader` line, or for
-  each member of its grid, with its name and in order. No line is skipped, unless it's blank or a
-  comment.
-- A grid has as many members as places, and each member has its own place, with the last axis changing
-  fastest.
-- Each worker selects just the cells that its line's numbers describe, and they're all in the array.
-  With a stop, those are the cells of its blocks that lie before the stop on every axis. A member's
-  blocks are moved by its number times the step.
-- The check that a worker's numbers fit the array refuses them just when they select a cell outside
-  it.
-
-The findings:
-- Every pair of writers with a cell in common is found, and no other pair. Each comes with a cell
-  that both select.
-- A reader's suppliers are just the writers that share a cell with it.
-- A reader is warned just when two of its suppliers collide, even outside the reader's selection.
-- The cell that's found for "first at" is the lowest of the shared cells, on every axis.
-- The counts of selected and shared cells are exact.
-- If the array's writers, or a reader's suppliers, don't collide, any gap is found and its cells are
-  counted exactly. If they do, a gap may be missed, but a count marked "at least" is never too high.
-- A cell that's given as unwritten is in the array, or in that reader's selection, and has no writer.
-- Coverage is full just when the writers are disjoint and their counts add up to the array's size,
-  which is just when every cell has exactly one writer.
-- Each colliding pair is listed once, after a total that equals their number. Each reader is listed in
-  the plan's order, with each of its suppliers once. This holds with `--largest-first` and without.
-- Without that option, the pairs and the suppliers come in the plan's order. With it, none comes before
-  one with a larger count in the same list, and those with equal counts keep the plan's order.
-- With a valid command line other than `--help`, exit code 0 means that every cell has exactly one
-  writer, and 1 means that this isn't so.
-
-The work, however long the axes are and however many blocks there are:
-- Reading a plan's text and working out its findings always come to an end. For `--largest-first`,
-  that's proved of each batch of collisions. That there's a last batch is only tested.
-- Finding whether and where two workers meet takes at most 126 rounds of Euclid's algorithm for each
-  axis.
-- Counting what they share along an axis looks at no more than 1,000 block edges, and takes no more
-  than 1,024 rounds of Euclid's algorithm. The search for a gap tries at most 252 ranges on an axis.
-- No plan makes the program's arithmetic overflow, apart from two sums that are checked at run time.
-
-The limits on rounds and block edges are for one comparison of two workers. No proof limits how often
-they're compared, and `--largest-first` may compare them again for each batch.
-
-## What's checked at run time
-
-- That a sum of counts, and the end of a worker's last block, fit in 128 bits, and that the recursion
-  fits on the stack. All have room to spare, and the tests try the deepest recursion.
+- An accepted plan has just the workers that its lines describe, in order and with their names. Each
+  selects just the cells that its numbers say, and those are all in the array. The check that a worker's
+  numbers fit the array refuses them just when they select a cell outside it.
+- Every pair of writers with a cell in common is listed once, and no other pair is. The total equals
+  their number.
+- Every reader is listed, with just the writers that share a cell with it. It's warned just when two of
+  those collide, even outside its selection.
+- The counts of selected and shared cells are exact, and the cell that's found for "first at" is the
+  lowest of the shared ones.
+- Where the writers don't collide, any gap is found and counted exactly. Where they do, a gap may be
+  missed, but a count marked "at least" is never too high. A cell that's given as unwritten has no writer.
+- The lists are in the plan's order, or with `--largest-first` in the order that's described above.
+- When a plan is checked, exit code 0 means that every cell has exactly one writer, and 1 means that
+  this isn't so.
+- Reading a plan and working out its findings always come to an end. Comparing two workers along an
+  axis takes at most a fixed number of rounds, however long it is and however many blocks they have.
+- No plan makes the arithmetic overflow, apart from a sum of counts and the end of a worker's last
+  block. Those two are checked at run time, as is the depth of recursion, and all have room to spare.
 
 ## What's only tested
 
-- That a valid plan is accepted, however it's laid out. That bad names and misplaced underscores are
-  refused, what a refusal says, and the other exit codes.
-- That a grid gets word for word the report of its members written out, and is refused when they would
-  be. Random plans are compared in both forms, and test/grids.sh compares a million members.
-- That a plan's grids may have 1,000,000 members in all, and no more.
-- That the text which is checked comes from the file that you named, or else from standard input.
-- That a comment which could hide a worker behind an unusual line break is refused. The proofs take
-  only LF to end a line.
-- The report's text, with its names, numbers and verdict. Whole reports for random plans are compared
-  with those of two models. One lists every cell, on axes up to 9 long. The other intersects
-  arithmetic progressions, on axes up to 2^63 - 1 long.
-- That `--largest-first` changes no line's words and no refusal. Both models are compared in both
-  orders, and test/largest_first.sh compares a report of 523,776 collisions with the plain one, sorted.
-  It also checks the order of 3,123,750, which take several batches.
-- That the cell after "such as" is the first unwritten one, when the writers are disjoint.
-- That the memory doesn't grow with the number of collisions. Reports on several kinds of mass
-  collision, with and without readers, have to fit in 1 KB for each worker, or 4 KB and the allowance
-  with `--largest-first`. Those tests use a smaller allowance, and the 200 MB were measured by hand.
-- That the whole program is quick, since the limits above count rounds and tries, and no other work.
-  test/large.sh runs writers and readers on arrays that are too large to list, with a time limit.
-  test/gap_time.sh compares the times of plans with and without gaps.
-- That leftover writers don't make the readers slow, and that `--largest-first` doesn't double the time
-  for one batch of pairs that are slow to count. test/reader_time.sh and
-  test/ranking_time.sh compare the times.
+- The report's text is only tested. Whole reports for random plans are compared with those of two
+  independent models, with `--largest-first` and without. One lists every cell of a small array, and the
+  other works on axes up to 2^63 - 1 long. The small model also checks that the cell after "such as"
+  is the first unwritten one, when the writers are disjoint.
+- Tests check that a valid plan is accepted however it's laid out, and that it's read from the file that
+  you named. They cover the other refusals and their words, such as those for bad names, too many members
+  and a comment that could hide a worker. They also cover exit codes 2, 3 and 141.
+- A grid's report is compared, word for word, with that of its members written out.
+- It's only tested that `--largest-first` reaches a last batch, and changes no line and no refusal.
+- Speed and memory are only tested. The scripts in test/ run the built program on large plans, compare
+  its times, and hold it to the 200 MB.
+
+To run the proofs and all the tests, use `stet prove` and `stet test --scripts`.
